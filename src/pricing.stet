@@ -1,0 +1,130 @@
+// Turns one product's factory costs into the tiers that a buyer is quoted.
+import ./costing { Carton, Count, Margin, Positive, Price, Route, keeps_margin, lowest_price }
+import ./rounding { Bands, is_customary }
+import ./tiers { Tier, gets_cheaper }
+
+// The factory's cost in yuan for each unit of an order of `quantity` units or more.
+pub data Break { quantity: Count, cost: Positive }
+
+pub type Breaks = List<Break>
+  where it.size > 0,
+    every i in 0..it.size {
+      every j in i + 1..it.size { it[i].quantity < it[j].quantity }
+    }
+
+// `min_order` is in units.
+pub data Product { min_order: Count, breaks: Breaks, carton: Carton }
+
+// A price aims at `margin`, and rounding may take it down as far as `min_margin`.
+pub data Terms { route: Route, margin: Margin, min_margin: Margin, bands: Bands }
+  where min_margin <= margin
+
+// Says whether the factory charges `breaks[at]` for an order of this many units.
+spec fn is_charged(breaks: Breaks, at: Int, units: Int) -> Bool {
+  0 <= at < breaks.size
+    and breaks[at].quantity <= units
+    and (at + 1 == breaks.size or units < breaks[at + 1].quantity)
+}
+
+// The smallest order that the factory accepts and gives a cost for, in units.
+spec fn smallest_order(product: Product) -> Int {
+  max(product.min_order, product.breaks[0].quantity)
+}
+
+// Returns none if a price would be too large to write.
+pub fn quote(product: Product, terms: Terms) -> List<Tier>? {
+  // No order of whole cartons, from a tier's start up, loses the minimum margin at that tier's
+  // price.
+  claim if result is some(quoted) {
+    every tier in quoted {
+      every cartons: Count {
+        every at in 0..product.breaks.size {
+          if cartons >= tier.cartons
+              and is_charged(product.breaks, at, cartons * product.carton.units) {
+            keeps_margin(
+              tier.price.units,
+              product.breaks[at].cost,
+              product.carton,
+              terms.route,
+              terms.min_margin,
+            )
+          }
+        }
+      }
+    }
+  }
+
+  claim if result is some(quoted) { gets_cheaper(quoted) }
+  claim if result is some(quoted) {
+    every tier in quoted {
+      tier.cartons * product.carton.units >= smallest_order(product)
+    }
+  }
+
+  // The first tier starts as early as it can.
+  claim if result is some(quoted) {
+    quoted.size > 0 and (quoted[0].cartons - 1) * product.carton.units < smallest_order(product)
+  }
+
+  claim if result is some(quoted) {
+    every tier in quoted { is_customary(tier.price, terms.bands) }
+  }
+
+  drafts = try draft_tiers(product, terms)
+  merged = tiers.merge(drafts)
+  prove every tier in merged {
+    every cartons: Count {
+      every at in 0..product.breaks.size {
+        if cartons >= tier.cartons
+            and is_charged(product.breaks, at, cartons * product.carton.units) {
+          tiers.applies_from(drafts, at, tier.cartons) and tier.price >= drafts[at].price
+        }
+      }
+    }
+  }
+
+  merged
+}
+
+// Gives each break a tier of its own.
+fn draft_tiers(product: Product, terms: Terms) -> List<Tier>? {
+  claim if result is some(drafts) {
+    drafts.size == product.breaks.size
+      and every at in 0..drafts.size { is_draft(drafts[at], product.breaks[at], product, terms) }
+  }
+
+  var drafts = List<Tier>()
+  for factory in product.breaks {
+    drafts.push(Tier {
+      cartons: cartons_for(max(factory.quantity, product.min_order), product.carton),
+      price: try unit_price(factory.cost, product.carton, terms),
+    })
+  }
+
+  drafts
+}
+
+spec fn is_draft(draft: Tier, factory: Break, product: Product, terms: Terms) -> Bool {
+  units = product.carton.units
+  (draft.cartons - 1) * units < max(factory.quantity, product.min_order) <= draft.cartons * units
+    and keeps_margin(draft.price.units, factory.cost, product.carton, terms.route, terms.min_margin)
+    and is_customary(draft.price, terms.bands)
+}
+
+// The fewest cartons that hold `quantity` units.
+fn cartons_for(quantity: Count, carton: Carton) -> Count {
+  claim (result - 1) * carton.units < quantity <= result * carton.units
+
+  quantity.ceil_div(carton.units)
+}
+
+fn unit_price(cost: Positive, carton: Carton, terms: Terms) -> Price? {
+  claim if result is some(price) {
+    keeps_margin(price.units, cost, carton, terms.route, terms.min_margin)
+      and is_customary(price, terms.bands)
+  }
+
+  target = try lowest_price(cost, carton, terms.route, terms.margin)
+  floor = try lowest_price(cost, carton, terms.route, terms.min_margin)
+  rounding.tidy(target, floor, terms.bands)
+}

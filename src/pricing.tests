@@ -1,0 +1,149 @@
+import ./costing { Figure, Money }
+import ./rounding { Band }
+
+const box = Carton { units: 48, kg: 12, length_cm: 50, width_cm: 40, height_cm: 30 }
+
+// With these, a price is the cost, rounded up to a tenth.
+const at_cost = Terms {
+  route: Route { exchange_rate: 1, per_kg: 0, per_cbm: 0 },
+  margin: 0,
+  min_margin: 0,
+  bands: [Band { step: 0.1 }],
+}
+
+fn quoted(min_order: Count, costs: [(Count, Positive)], terms: Terms = at_cost) -> List<Text> {
+  breaks = costs.map(((quantity, cost)) => Break { quantity, cost })
+  found = quote(Product { min_order, breaks, carton: box }, terms) else panic("too large")
+  found.map(tier => "{tier.cartons} at {tier.price.text().without_trailing_zeros()}")
+}
+
+test "a break moves up to the next full carton" {
+  expect quoted(1, [(1, 9), (96, 8), (145, 7)]) == ["1 at 9", "2 at 8", "4 at 7"]
+}
+
+test "nothing is offered below the minimum order, or below the first break" {
+  expect quoted(200, [(10, 9), (100, 8), (500, 7)]) == ["5 at 8", "11 at 7"]
+  expect quoted(1, [(100, 8)]) == ["3 at 8"]
+  expect quoted(9_000, [(10, 9), (100, 8)]) == ["188 at 8"]
+}
+
+test "tiers that round to one price are merged" {
+  expect quoted(1, [(48, 8.09), (96, 8.01), (480, 8)]) == ["1 at 8.1", "10 at 8"]
+}
+
+test "rounding may give up some margin, but not the minimum" {
+  terms = Terms { ..at_cost, margin: 20, bands: [Band { step: 1, endings: [0.99] }] }
+  expect quoted(1, [(1, 8)], Terms { ..terms, min_margin: 19 }) == ["1 at 9.99"]
+  expect quoted(1, [(1, 8)], Terms { ..terms, min_margin: 20 }) == ["1 at 10.99"]
+}
+
+test "the largest quantity doesn't overflow" {
+  expect quoted(Int.max_value(), [(1, 8)]) == ["192153584101141163 at 8"]
+}
+
+// A small world in whole numbers, for a model that tries every price for every order.
+type Few = Int where 1 <= it <= 12
+type Some = Int where 0 <= it <= 40
+data Rise { units: Few, yuan: Few }
+
+data World {
+  min_order: Few,
+  first: Rise,
+  others: [Rise?; 4],
+  per_carton: Few,
+  kg: Few,
+  cbm: Few,
+  per_kg: Some,
+  per_cbm: Some,
+  rate: Few,
+  min_margin: Some,
+  extra_margin: Some,
+  coarse_from: Few,
+}
+
+// Pairs of a quantity and a cost in yuan. The costs go up as often as down.
+fn World.costs(self) -> List<(Int, Int)> {
+  var costs = List<(Int, Int)>(), quantity = 0
+  for rise in [@first] + @others.filter_map(other => other) {
+    quantity += rise.units
+    costs.push((quantity, rise.yuan))
+  }
+
+  costs
+}
+
+// Ten-thousandths of the currency that cover a unit's cost, its freight and the margin.
+fn World.needed(self, yuan: Int, margin: Int) -> Int {
+  freight = max(@kg * @per_kg, @cbm * @per_cbm)
+  ((yuan * @per_carton + freight * @rate) * 1_000_000).ceil_div(
+    @per_carton * @rate * (100 - margin)
+  )
+}
+
+// Prices are multiples of 0.25 below `coarse_from`, and then end in .49 or .99.
+fn World.price_for(self, yuan: Int) -> Int {
+  target = @needed(yuan, @min_margin + @extra_margin)
+  floor = @needed(yuan, @min_margin)
+  var best: Int? = none
+  for cents in max(target / 100 - 100, 0)..target / 100 + 100 {
+    is_usual = if cents < @coarse_from * 100 { cents % 25 == 0 } else { cents % 50 == 49 }
+    price = cents * 100
+    if not is_usual or price < floor { continue }
+    if best is some(other) and (other - target).abs() < (price - target).abs() { continue }
+    best = price
+  }
+
+  best else panic("every 100 cents have an ending")
+}
+
+// Prices each order by itself, raises it to the dearest larger order, and lists the changes.
+fn World.expected(self) -> List<(Int, Int)> {
+  var orders = List<(Int, Int)>()
+  for cartons in 1..=61 {
+    units = cartons * @per_carton
+    if units < @min_order { continue }
+    costs = @costs()
+    cost = costs.last_where(pair => pair.0 <= units) else continue
+    orders.push((cartons, @price_for(cost.1)))
+  }
+
+  var changes = List<(Int, Int)>()
+  for at, order in orders {
+    price = orders[at..].map(larger => larger.1).max() else panic("it has this order")
+    if changes.last() is some(last) and last.1 == price { continue }
+    changes.push((order.0, price))
+  }
+
+  changes
+}
+
+test "a quote matches a model that prices every order" (world: World) {
+  product = Product {
+    min_order: world.min_order,
+    breaks: world.costs().map(((quantity, yuan)) => Break { quantity, cost: Figure(yuan) }),
+    carton: Carton {
+      units: world.per_carton,
+      kg: Figure(world.kg),
+      length_cm: Figure(100 * world.cbm),
+      width_cm: 200,
+      height_cm: 50,
+    },
+  }
+
+  terms = Terms {
+    route: Route {
+      exchange_rate: Figure(world.rate),
+      per_kg: Figure(world.per_kg),
+      per_cbm: Figure(world.per_cbm),
+    },
+    margin: Figure(world.min_margin + world.extra_margin),
+    min_margin: Figure(world.min_margin),
+    bands: [
+      Band { step: 0.25 },
+      Band { from: Money(world.coarse_from), step: 1, endings: [0.49, 0.99] },
+    ],
+  }
+
+  found = quote(product, terms) else panic("these prices are small")
+  expect found.map(tier => (Int(tier.cartons), tier.price.units)) == world.expected()
+}
