@@ -1,6 +1,7 @@
 // Works out the lowest unit price that pays for the goods, the freight and a margin. The sums are
 // done in integers of any size, and the only rounding is the last one, which is upward.
 import big { Integer }
+import json { Json }
 
 // A cost, a rate or a measurement, with as many places as a spreadsheet exports.
 pub type Figure = Decimal(9)
@@ -25,6 +26,8 @@ pub data Carton {
   width_cm: Positive,
   height_cm: Positive,
 }
+
+pub Carton is Json
 
 // What it takes to get goods to a buyer. The freight rates are in the buyer's currency, and
 // `exchange_rate` is the yuan that one unit of that currency buys.

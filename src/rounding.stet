@@ -1,4 +1,5 @@
 // Rounds prices to the endings that a buyer is used to, such as 4.95 or 19.99.
+import json { Json }
 import ./costing { Money, Price }
 
 pub type Step = Price where it > 0, "must be above 0"
@@ -9,11 +10,13 @@ pub data Band { from: Price = 0, step: Step, endings: List<Price> = [0] }
   where endings.size > 0, "needs at least one ending",
     endings.all(ending => ending < step), "needs endings that are less than its step"
 
+pub Band is Json
+
 pub type Bands = List<Band>
   where it.size > 0 and it[0].from == 0, "must begin with a band from 0",
     every i in 0..it.size {
       every j in i + 1..it.size { it[i].from < it[j].from }
-    }, "must be in rising order of `from`"
+    }, "must have its bands in rising order"
 
 spec fn has_ending(band: Band, price: Money) -> Bool {
   any ending in band.endings { price.units.floor_mod(band.step.units) == ending.units }

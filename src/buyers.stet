@@ -1,0 +1,46 @@
+// Reads the JSON file that holds one buyer's terms.
+import json { Json }
+import ./costing { Carton, FreightRate, Margin, Positive, Route }
+import ./pricing { Terms }
+import ./rounding { Band, Bands }
+
+pub type Currency = Text
+  where it.size == 3 and it.bytes.all(letter => letter is 'A'..='Z'),
+    "must be three capital letters, such as USD"
+
+// `cartons` has the products that this buyer doesn't take in the factory's carton, by SKU.
+pub data Buyer { currency: Currency, terms: Terms, cartons: Map<Text, Carton> }
+
+// Nothing that adds to the floor has a default, so that a forgotten line can't lower a price.
+data BuyerFile {
+  currency: Currency,
+  currency_in_yuan: Positive,
+  freight_per_kg: FreightRate,
+  freight_per_cbm: FreightRate,
+  margin_percent: Margin,
+  min_margin_percent: Margin?,
+  rounding: Bands = [Band { step: 0.01 }],
+  cartons: Map<Text, Carton> = Map(),
+}
+  where (min_margin_percent else margin_percent) <= margin_percent,
+    "min_margin_percent can't be above margin_percent"
+
+BuyerFile is Json
+
+pub fn parse(source: [u8]) -> Buyer {
+  file = json.decode_strict<BuyerFile>(source)
+  route = Route {
+    exchange_rate: file.currency_in_yuan,
+    per_kg: file.freight_per_kg,
+    per_cbm: file.freight_per_cbm,
+  }
+
+  terms = Terms {
+    route,
+    margin: file.margin_percent,
+    min_margin: file.min_margin_percent else file.margin_percent,
+    bands: file.rounding,
+  }
+
+  Buyer { currency: file.currency, terms, cartons: file.cartons }
+}

@@ -1,0 +1,57 @@
+const required = `
+  "currency": "USD", "currency_in_yuan": 7.1, "margin_percent": 20,
+  "freight_per_kg": 0.4, "freight_per_cbm": 150
+  `
+
+fn refusal(members: Str) -> Text {
+  _ = parse("\{{members}}") catch e { return "{e}" }
+  "accepted"
+}
+
+test "by default, prices go up to the cent and keep the whole margin" {
+  route = Route { exchange_rate: 7.1, per_kg: 0.4, per_cbm: 150 }
+  terms = Terms { route, margin: 20, min_margin: 20, bands: [Band { step: 0.01 }] }
+  expect parse("\{{required}}") == Buyer { currency: "USD", terms, cartons: Map() }
+}
+
+test "a buyer may have a lower minimum, endings and cartons" {
+  more = `
+    "min_margin_percent": 17.5,
+    "rounding": [{"step": 0.01}, {"from": 5, "step": 1, "endings": [0.99]}],
+    "cartons": {"A": {"units": 6, "kg": 1.5, "length_cm": 30, "width_cm": 20, "height_cm": 10}}
+    `
+  buyer = parse("\{{required}, {more}}")
+  expect buyer.terms.margin == 20 and buyer.terms.min_margin == 17.5
+  expect buyer.terms.bands == [Band { step: 0.01 }, Band { from: 5, step: 1, endings: [0.99] }]
+  expect buyer.cartons.get("A")
+    == Carton { units: 6, kg: 1.5, length_cm: 30, width_cm: 20, height_cm: 10 }
+}
+
+test "a missing, misspelled or impossible setting is refused" {
+  expect refusal(required.replace(`, "freight_per_cbm": 150`, "")) == `"freight_per_cbm": is needed`
+  expect refusal(required + `, "min_margin": 5`)
+    == `line 2: the name at column 48 isn't allowed here. Did you mean min_margin_percent?`
+  expect refusal(required + `, "min_margin_percent": 21`)
+    == `min_margin_percent can't be above margin_percent`
+  expect refusal(required.replace("20", "100"))
+    == `"margin_percent": must be at least 0 and less than 100`
+  expect refusal(required.replace("7.1", "0")) == `"currency_in_yuan": must be above 0`
+  expect refusal(required.replace("7.1", "7.1234567891"))
+    == `"currency_in_yuan": must have at most 9 digits after the point`
+  expect refusal(required.replace("0.4", "-0.4")) == `"freight_per_kg": can't be negative`
+  expect refusal(required.replace("USD", "$"))
+    == `"currency": must be three capital letters, such as USD`
+}
+
+test "rounding rules that leave a price in doubt are refused" {
+  expect refusal(required + `, "rounding": []`) == `"rounding": must begin with a band from 0`
+  expect refusal(required + `, "rounding": [{"from": 1, "step": 1}]`)
+    == `"rounding": must begin with a band from 0`
+  expect refusal(required + `, "rounding": [{"step": 1}, {"step": 5}]`)
+    == `"rounding": must have its bands in rising order`
+  expect refusal(required + `, "rounding": [{"step": 0}]`) == `"rounding[0].step": must be above 0`
+  expect refusal(required + `, "rounding": [{"step": 1, "endings": []}]`)
+    == `"rounding[0]": needs at least one ending`
+  expect refusal(required + `, "rounding": [{"step": 1, "endings": [99]}]`)
+    == `"rounding[0]": needs endings that are less than its step`
+}
