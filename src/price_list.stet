@@ -1,0 +1,143 @@
+// Reads the factory's CSV a line at a time, and gathers each product's rows. Only the cells in the
+// columns below are kept, so notes go no further than this module.
+import csv
+import system
+import unicode
+
+pub table Column   | is_required: Bool {
+  sku              | true
+  name             | true
+  moq              | true
+  from_units       | true
+  cost_cny         | true
+  carton_units     | false
+  carton_kg        | false
+  carton_length_cm | false
+  carton_width_cm  | false
+  carton_height_cm | false
+}
+
+// `cells` has one trimmed cell for each Column, which is empty if the list lacks that column.
+pub type Row { pub readonly line: Int, cells: List<Text> } where cells.size == Column.all.size
+
+pub fn Row.cell(self, column: Column) -> Str { @cells[Int(column)] }
+
+// One product's rows, as they were written.
+pub data Listing { rows: List<Row> } where rows.size > 0
+
+pub fn Listing.sku(self) -> Str { @rows[0].cell(:sku) }
+
+// A fault after which we can't tell which rows belong to which product, so reading has to stop.
+pub data Unreadable { line: Int, reason: Text }
+
+// `positions` says where each Column is among a row's `width` cells.
+type Header { width: Int, positions: List<Int?> } where positions.size == Column.all.size
+
+pub type Reader {
+  records: csv.LineReader,
+  header: Header? = none,
+  current: Listing? = none,
+  first_lines: Map<Text, Int> = Map(),  // Where each SKU so far began.
+}
+
+pub fn Reader.new() -> Reader {
+  var records = csv.line_reader(',')
+  records.max_row_bytes = system.no_limit
+  Reader { records }
+}
+
+pub fn Reader.has_seen(self, sku: Str) -> Bool { @first_lines.has(sku) }
+
+// Takes a line with its ending. If that begins a new product, it returns the one before.
+pub fn Reader.add_line(edit self, line: [u8]) -> Listing? {
+  step = @records.add_line(line)
+  if @has_record(step) { @add_record() } else { none }
+}
+
+// Returns the last product, once every line has been added.
+pub fn Reader.finish(edit self) -> Listing? {
+  step = @records.end()
+  if @has_record(step) { panic("add_line returns every whole record") }
+  if @header is none {
+    fail Unreadable { line: 1, reason: "the price list is empty" }
+  }
+
+  @current.take()
+}
+
+fn Reader.has_record(self, step: csv.LineResult) -> Bool {
+  reason: Text = match step {
+    :row => return true
+    :need_input => return false
+    :invalid(:invalid_utf8) => "the text isn't UTF-8. In Excel, save the list as CSV UTF-8"
+    :invalid(kind) => "{kind.message()}"
+  }
+
+  fail Unreadable { line: @records.error_line(), reason }
+}
+
+fn Reader.add_record(edit self) -> Listing? {
+  line = @records.line
+  header = @header else {
+    @header = read_header(@records.row, line)
+    return none
+  }
+
+  row = header.read_row(@records.row, line)
+  if row.cells.all(cell => cell.is_empty()) { return none }
+
+  // A spreadsheet exports merged cells as blanks, so a row with no SKU continues the product above.
+  sku = row.cell(:sku)
+  if edit @current is some(listing) and (sku.is_empty() or sku == listing.sku()) {
+    listing.rows.push(row)
+    return none
+  }
+
+  // The earlier rows have been quoted already, and these may contradict that quote.
+  if @first_lines.get(sku) is some(first) {
+    fail Unreadable {
+      line,
+      reason: "{sku} is also on line {first}. Keep a product's rows together",
+    }
+  }
+
+  @first_lines[sku] = line
+  replace(edit @current, Listing { rows: [row] })
+}
+
+fn read_header(cells: [Text], line: Int) -> Header {
+  names = cells.map(cell => unicode.trim(cell).lower_ascii())
+  positions = Column.all.map(column => {
+    found = names.count(name => name == column.name)
+    if found > 1 {
+      fail Unreadable { line, reason: "the header has {column.name} more than once" }
+    }
+
+    if found == 0 and column.is_required {
+      fail Unreadable { line, reason: "the header has no {column.name} column" }
+    }
+
+    names.find_where(name => name == column.name)
+  })
+
+  Header { width: cells.size, positions }
+}
+
+fn Header.read_row(self, cells: [Text], line: Int) -> Row {
+  // A stray or missing comma would move a cost or a note into another column.
+  if cells.size != @width {
+    fail Unreadable {
+      line,
+      reason: "the row has {cells.size.with_noun("cell", "cells")}, but the header has {@width}",
+    }
+  }
+
+  Row {
+    line,
+    cells: @positions.map(position => if position is some(at) {
+      Text(unicode.trim(cells[at]))
+    } else {
+      ""
+    }),
+  }
+}

@@ -1,0 +1,57 @@
+const heading = "sku,name,moq,from_units,cost_cny\n"
+
+fn listings(text: [u8]) -> List<Listing> {
+  var reader = Reader.new(), found = List<Listing>()
+  for line in text.split('\n') {
+    if reader.add_line(concat([line, "\n"])) is some(listing) { found.push(listing) }
+  }
+
+  if reader.finish() is some(listing) { found.push(listing) }
+  found
+}
+
+// Each product's SKU, and the lines that its rows start on.
+fn outline(text: Str) -> List<Text> {
+  listings(text).map(listing => "{listing.sku()} {listing.rows.map(row => row.line)}")
+}
+
+fn refusal(text: [u8]) -> Text {
+  _ = listings(text) catch e { return "{e.line}: {e.reason}" }
+  "accepted"
+}
+
+test "a product's rows repeat its SKU or leave it blank" {
+  expect outline(heading + "A,a,1,1,9\nA,a,1,5,8\n,,,9,7\nB,b,1,1,9") == ["A [2, 3, 4]", "B [5]"]
+  expect outline(heading + ",,,9,7\nB,b,1,1,9") == [" [2]", "B [3]"]
+  expect outline(heading) == []
+}
+
+test "a product is handed over as soon as the next begins" {
+  var reader = Reader.new()
+  expect reader.add_line(heading) is none
+  expect reader.add_line("A,a,1,1,9\n") is none
+  expect reader.add_line("B,b,1,1,9\n") is some(listing) and listing.sku() == "A"
+}
+
+test "columns are found in any order and case, and the others are dropped" {
+  text = "\u{feff}Cost_CNY,备注, SKU ,,name,MOQ,from_units,\r\n8.5,秘密,\u{3000}A ,x,线,,10,y\r\n"
+  expect listings(text)[0].rows[0].cells == ["A", "线", "", "10", "8.5", "", "", "", "", ""]
+}
+
+test "empty rows and notes are passed over" {
+  text = "sku,name,moq,from_units,cost_cny,notes\nA,a,1,1,9,\"x\nB,b,1,1,9,\"\n\n,,,,,y\n,,,5,8,"
+  expect outline(text) == ["A [2, 6]"]
+}
+
+test "a list whose rows can't be told apart is refused" {
+  expect refusal("") == "1: the price list is empty"
+  expect refusal("sku,name,from_units,cost_cny") == "1: the header has no moq column"
+  expect refusal("sku,name,moq,from_units,cost_cny,MOQ") == "1: the header has moq more than once"
+  expect refusal(heading + "A,a,1,1,000,9") == "2: the row has 6 cells, but the header has 5"
+  expect refusal(heading + "A") == "2: the row has 1 cell, but the header has 5"
+  expect refusal(heading + "A,\"a,1,1,9\nB,b,1,1,9") == "2: a quote isn't closed"
+  expect refusal(concat([heading, "A,", [0xcf, 0xdf], ",1,1,9"]))
+    == "2: the text isn't UTF-8. In Excel, save the list as CSV UTF-8"
+  expect refusal(heading + "A,a,1,1,9\nB,b,1,1,9\nA,a,1,5,8")
+    == "4: A is also on line 2. Keep a product's rows together"
+}
