@@ -1,1 +1,84 @@
-fn main() {}
+// export-quote BUYER [PRICE_LIST]
+//
+// Reads a factory's price list a product at a time, and prints a quote on the buyer's terms.
+import cli
+import io
+import json
+import system
+import ./buyers { Buyer }
+import ./price_list { Listing, Unreadable }
+import ./pricing
+import ./products { Refusal }
+import ./sheet { Offer, Sheet }
+
+// Rewrites a factory's price list in yuan as a quote for one overseas buyer.
+data Options {
+  buyer: cli.File,        // the buyer's terms, as JSON
+  price_list: cli.File?,  // the factory's list, as CSV, or else standard input
+}
+
+Options is cli.Cli { buyer as "BUYER", price_list as "PRICE_LIST" }
+
+const products_left_out: u8 = 1
+const no_usable_quote: u8 = 2
+
+fn offer_for(listing: Listing, buyer: Buyer) -> Offer {
+  first = listing.rows[0]
+  product = products.parse(listing, buyer.cartons.get(listing.sku()))
+  tiers = pricing.quote(product, buyer.terms)
+    else fail Refusal { line: first.line, reason: "its price would be above 100 trillion" }
+  Offer { sku: listing.sku(), name: first.cell(:name), carton_units: product.carton.units, tiers }
+}
+
+// Returns how many products were left out.
+fn write_quote(edit input: io.Reader, buyer: Buyer, add: fn([u8]) fails io.Error) -> Int {
+  var reader = price_list.Reader.new(), page = Sheet.new(buyer.currency, buyer.terms.bands)
+  var left_out = 0
+  add(page.header())
+  while next_listing(edit input, edit reader) is some(listing) {
+    offer = offer_for(listing, buyer) catch refusal {
+      tell("line {refusal.line}: {refusal.reason}, so \"{listing.sku()}\" is left out")
+      left_out += 1
+      continue
+    }
+
+    add(page.rows(offer))
+  }
+
+  left_out
+}
+
+fn next_listing(edit input: io.Reader, edit reader: price_list.Reader) -> Listing? {
+  while input.read_line() is some(line) {
+    if reader.add_line(line) is some(listing) { return listing }
+  }
+
+  reader.finish()
+}
+
+fn tell(message: Str) { Log.line("export-quote: {system.unquoted_line(message)}") }
+
+fn give_up(message: Str) -> u8 {
+  tell(message)
+  no_usable_quote
+}
+
+fn run(options: Options) -> u8 {
+  buyer = buyers.parse(io.read(options.buyer.path())) catch json.Error(e) {
+    return give_up("{options.buyer.text()}: {e}")
+  }
+
+  var input = io.reader_or_stdin(options.price_list?.path()), left_out = 0
+  io.with_stdout(add => left_out = write_quote(edit input, buyer, add)) catch Unreadable(e) {
+    return give_up("line {e.line}: {e.reason}. The quote is unfinished, so don't send it")
+  }
+
+  if left_out == 0 { return 0 }
+  tell("the quote lacks {left_out.with_noun("product", "products")}")
+  products_left_out
+}
+
+fn main() -> u8 {
+  options = cli.read<Options>("export-quote") catch e { return cli.report(e) }
+  run(options) catch e { give_up("{e}") }
+}

@@ -1,0 +1,124 @@
+// These tests run the real main on a simulated machine.
+import server/scenarios { CommandResult, run_command }
+
+const example_buyer: [u8] = embed "../examples/buyer.json"
+const example_list: [u8] = embed "../examples/factory.csv"
+
+// Worked out by hand. For the lamp, 41 / 7.12 of goods and 0.11904 * 140 / 12 of freight make
+// 7.147, which is 9.163 with the margin. The cable's first two breaks both come to 0.61.
+const example_quote = """
+  sku,name,carton_units,from_cartons,from_units,unit_price,currency
+  CB-100,USB-C cable 1 m,240,3,720,0.61,USD
+  CB-100,USB-C cable 1 m,240,21,5040,0.55,USD
+  LP-220,LED desk lamp,12,9,108,9.15,USD
+  LP-220,LED desk lamp,12,42,504,8.69,USD
+  LP-220,LED desk lamp,12,167,2004,8.25,USD
+  PB-310,Power bank 20000 mAh,24,9,216,27.49,USD
+  PB-310,Power bank 20000 mAh,24,42,1008,26.49,USD
+
+  """
+
+// This buyer pays the cost, in cartons of 10 for the products A and B.
+const plain_buyer = `
+  {"currency": "CNY", "currency_in_yuan": 1, "margin_percent": 0,
+   "freight_per_kg": 0, "freight_per_cbm": 0, "cartons": {
+     "A": {"units": 10, "kg": 1, "length_cm": 1, "width_cm": 1, "height_cm": 1},
+     "B": {"units": 10, "kg": 1, "length_cm": 1, "width_cm": 1, "height_cm": 1}}}
+  `
+
+const list_header = "sku,name,moq,from_units,cost_cny\n"
+const quote_header = "sku,name,carton_units,from_cartons,from_units,unit_price,currency\n"
+
+fn with_tool(scene: fn()) {
+  scenarios.run(main, autostart: false, files: [("plain.json", plain_buyer)], () => {
+    scenarios.write_file("buyer.json", example_buyer)
+    scenarios.write_file("factory.csv", example_list)
+    scene()
+  })
+}
+
+test "the example is quoted from a file or from standard input" with scenarios {
+  with_tool(() => {
+    expect run_command("buyer.json factory.csv") == CommandResult { stdout: example_quote }
+    expect run_command("buyer.json", input: example_list) == CommandResult { stdout: example_quote }
+  })
+}
+
+test "notes never change the output" (note: Text) with scenarios {
+  cell = "\"{note.replace("\"", "\"\"")}\""
+  input = "notes,{list_header}{cell},A,a,,10,5\n{cell},,,,,\n{cell},B,b,,10,6\n"
+  with_tool(() => {
+    expect run_command("plain.json", input: input)
+      == CommandResult { stdout: quote_header + "A,a,10,1,10,5.00,CNY\nB,b,10,1,10,6.00,CNY\n" }
+  })
+}
+
+test "a product with a bad row is left out whole, and the rest are quoted" with scenarios {
+  with_tool(() => {
+    expect run_command("plain.json", input: list_header + "A,a,,10,5\n,,,50,\nC,c,,1,1\nB,b,,10,6")
+      == CommandResult {
+        exit_code: 1,
+        stdout: quote_header + "B,b,10,1,10,6.00,CNY\n",
+        stderr: """
+          export-quote: line 3: cost_cny is blank, so "A" is left out
+          export-quote: line 4: neither the list nor the buyer's file gives a carton, so "C" is left out
+          export-quote: the quote lacks 2 products
+
+          """,
+      }
+  })
+}
+
+test "a price that's too large is left out" with scenarios {
+  with_tool(() => {
+    scenarios.write_file("tiny.json", plain_buyer.replace(`yuan": 1`, `yuan": 0.000000001`))
+    outcome = run_command("tiny.json", input: list_header + "A,a,,10,100001\nB,b,,10,100000")
+    expect outcome.exit_code == 1
+    expect outcome.stdout == quote_header + "B,b,10,1,10,100000000000000.00,CNY\n"
+    expect outcome.stderr.contains(
+      `line 2: its price would be above 100 trillion, so "A" is left out`
+    )
+  })
+}
+
+test "a row that can't be read stops the quote before the product that it may belong to"
+    with scenarios {
+  with_tool(() => {
+    expect run_command("plain.json", input: list_header + "A,a,,10,5\nB,b,,10,6\n,,,1,000,7")
+      == CommandResult {
+        exit_code: 2,
+        stdout: quote_header + "A,a,10,1,10,5.00,CNY\n",
+        stderr: "export-quote: line 4: the row has 6 cells, but the header has 5. The quote is unfinished, so don't send it\n",
+      }
+  })
+}
+
+test "nothing is printed without good terms and a list" with scenarios {
+  with_tool(() => {
+    scenarios.write_file("bad.json", plain_buyer.replace(`percent": 0`, `percent": 100`))
+    expect run_command("bad.json factory.csv") == CommandResult {
+      exit_code: 2,
+      stderr: "export-quote: bad.json: \"margin_percent\": must be at least 0 and less than 100\n",
+    }
+
+    expect run_command(each("x factory.csv", "buyer.json x"))
+      == CommandResult { exit_code: 2, stderr: "export-quote: \"x\": no such file or folder\n" }
+    expect run_command("").exit_code == 2
+  })
+}
+
+test "a damaged file is quoted or reported, and never crashes the program" (
+  is_list: Bool,
+  position: u16,
+  new_byte: u8?,
+) with scenarios {
+  var damaged = if is_list { copy example_list } else { copy example_buyer }
+  index = Int(position) % damaged.size
+  if new_byte is some(byte) { damaged[index] = byte } else { damaged.truncate(index) }
+  with_tool(() => {
+    scenarios.write_file(if is_list { "factory.csv" } else { "buyer.json" }, damaged)
+    outcome = run_command("buyer.json factory.csv")
+    expect outcome.exit_code <= 2
+    expect outcome.exit_code == 0 or not outcome.stderr.is_empty()
+  })
+}
