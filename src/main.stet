@@ -27,6 +27,12 @@ fn offer_for(listing: Listing, buyer: Buyer) -> Offer {
   product = products.parse(listing, buyer.cartons.get(listing.sku()))
   tiers = pricing.quote(product, buyer.terms)
     else fail Refusal { line: first.line, reason: "its price would be above 100 trillion" }
+  if product.first_rise() is some(quantity) {
+    tell(
+      "line {first.line}: warning: the cost of \"{listing.sku()}\" rises at {quantity} units, which may raise the price of smaller orders too"
+    )
+  }
+
   Offer { sku: listing.sku(), name: first.cell(:name), carton_units: product.carton.units, tiers }
 }
 
@@ -43,6 +49,13 @@ fn write_quote(edit input: io.Reader, buyer: Buyer, add: fn([u8]) fails io.Error
     }
 
     add(page.rows(offer))
+  }
+
+  // If a SKU is misspelled in the buyer's file, its product was quoted in the factory's carton.
+  for sku, _ in buyer.cartons {
+    if not reader.has_seen(sku) {
+      tell("warning: the buyer has a carton for \"{sku}\", which isn't in the list")
+    }
   }
 
   left_out

@@ -69,6 +69,28 @@ test "a product with a bad row is left out whole, and the rest are quoted" with 
   })
 }
 
+test "a cost that rises with quantity lifts the smaller orders, with a warning" with scenarios {
+  with_tool(() => {
+    expect run_command(
+      "plain.json",
+      input: list_header + "A,a,,10,5\n,,,50,7\n,,,90,4\nB,b,,10,6\n,,,50,6",
+    )
+      == CommandResult {
+        stdout: quote_header + "A,a,10,1,10,7.00,CNY\nA,a,10,9,90,4.00,CNY\nB,b,10,1,10,6.00,CNY\n",
+        stderr: "export-quote: line 2: warning: the cost of \"A\" rises at 50 units, which may raise the price of smaller orders too\n",
+      }
+  })
+}
+
+test "a buyer's carton that matches no product gets a warning" with scenarios {
+  with_tool(() => {
+    expect run_command("plain.json", input: list_header + "A,a,,10,5") == CommandResult {
+      stdout: quote_header + "A,a,10,1,10,5.00,CNY\n",
+      stderr: "export-quote: warning: the buyer has a carton for \"B\", which isn't in the list\n",
+    }
+  })
+}
+
 test "a price that's too large is left out" with scenarios {
   with_tool(() => {
     scenarios.write_file("tiny.json", plain_buyer.replace(`yuan": 1`, `yuan": 0.000000001`))

@@ -15,6 +15,15 @@ pub type Breaks = List<Break>
 // `min_order` is in units.
 pub data Product { min_order: Count, breaks: Breaks, carton: Carton }
 
+// The first quantity at which the factory's cost goes up, if there is one.
+pub fn Product.first_rise(self) -> Count? {
+  for at in 1..@breaks.size {
+    if @breaks[at].cost > @breaks[at - 1].cost { return @breaks[at].quantity }
+  }
+
+  none
+}
+
 // A price aims at `margin`, and rounding may take it down as far as `min_margin`.
 pub data Terms { route: Route, margin: Margin, min_margin: Margin, bands: Bands }
   where min_margin <= margin
