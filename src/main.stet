@@ -1,4 +1,4 @@
-// export-quote BUYER [PRICE_LIST]
+// export-quote BUYER [PRICE_LIST] [-o FILE]
 //
 // Reads a factory's price list a product at a time, and prints a quote on the buyer's terms.
 import cli
@@ -15,9 +15,12 @@ import ./sheet { Offer, Sheet }
 data Options {
   buyer: cli.File,        // the buyer's terms, as JSON
   price_list: cli.File?,  // the factory's list, as CSV, or else standard input
+  out: cli.File?,         // save the quote here for Excel, only if it's finished
 }
 
-Options is cli.Cli { buyer as "BUYER", price_list as "PRICE_LIST" }
+Options is cli.Cli {
+  buyer as "BUYER", price_list as "PRICE_LIST", out as "-o --out"
+}
 
 const products_left_out: u8 = 1
 const no_usable_quote: u8 = 2
@@ -76,14 +79,38 @@ fn give_up(message: Str) -> u8 {
   no_usable_quote
 }
 
+fn overwrites_input(options: Options, redirected: io.File?) -> Bool {
+  out = options.out else return false
+  io.is_same_file(out.path(), options.buyer.path())
+    or (options.price_list is some(list) and io.is_same_file(out.path(), list.path()))
+    or (redirected is some(file)
+      and io.stat(out.path()) is some(existing)
+      and existing.is_same_file(file.stat()))
+}
+
 fn run(options: Options) -> u8 {
+  // After `< file`, this takes the place of standard input.
+  redirected = if options.price_list is none { io.open_stdin() } else { none }
+  if overwrites_input(options, redirected) { return give_up("--out is one of the inputs") }
+
   buyer = buyers.parse(io.read(options.buyer.path())) catch json.Error(e) {
     return give_up("{options.buyer.text()}: {e}")
   }
 
-  var input = io.reader_or_stdin(options.price_list?.path()), left_out = 0
-  io.with_stdout(add => left_out = write_quote(edit input, buyer, add)) catch Unreadable(e) {
-    return give_up("line {e.line}: {e.reason}. The quote is unfinished, so don't send it")
+  var input = if redirected is some(file) {
+    file.reader()
+  } else {
+    io.reader_or_stdin(options.price_list?.path())
+  }
+
+  var left_out = 0
+  io.save_or_print(options.out?.path(), add => {
+    // Without this byte-order mark, Excel garbles any name that isn't in ASCII.
+    if options.out is not none { add("\u{feff}") }
+    left_out = write_quote(edit input, buyer, add)
+  }) catch Unreadable(e) {
+    outcome = if options.out is none { "is unfinished, so don't send it" } else { "wasn't saved" }
+    return give_up("line {e.line}: {e.reason}. The quote {outcome}")
   }
 
   if left_out == 0 { return 0 }

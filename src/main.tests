@@ -129,6 +129,37 @@ test "nothing is printed without good terms and a list" with scenarios {
   })
 }
 
+test "--out saves a finished quote, and otherwise leaves the file alone" with scenarios {
+  with_tool(() => {
+    expect run_command("buyer.json factory.csv -o q.csv") == CommandResult {}
+    expect scenarios.read_file("q.csv") == "\u{feff}{example_quote}"
+    expect run_command(
+      "plain.json -o q.csv",
+      input: list_header + "A,a,,10,5\nB,b,,10,6\nA,a,,50,9",
+    )
+      == CommandResult {
+        exit_code: 2,
+        stderr: "export-quote: line 4: A is also on line 2. Keep a product's rows together. The quote wasn't saved\n",
+      }
+
+    expect scenarios.read_file("q.csv") == "\u{feff}{example_quote}"
+  })
+}
+
+test "--out never replaces an input" with scenarios {
+  with_tool(() => {
+    expect run_command("buyer.json factory.csv -o {each("buyer.json", "./factory.csv")}")
+      == CommandResult { exit_code: 2, stderr: "export-quote: --out is one of the inputs\n" }
+  })
+}
+
+test "whatever fails, --out holds the old quote or the new one" with scenarios {
+  with_tool(() => {
+    scenarios.write_file("q.csv", "last week's")
+    scenarios.check_all_or_nothing("buyer.json factory.csv -o q.csv")
+  })
+}
+
 test "a damaged file is quoted or reported, and never crashes the program" (
   is_list: Bool,
   position: u16,
