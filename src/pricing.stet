@@ -6,11 +6,9 @@ import ./tiers { Tier, gets_cheaper }
 // The factory's cost in yuan for each unit of an order of `quantity` units or more.
 pub data Break { quantity: Count, cost: Positive }
 
+// This is tested for each product, and comparing every pair would be slow for a long one.
 pub type Breaks = List<Break>
-  where it.size > 0,
-    every i in 0..it.size {
-      every j in i + 1..it.size { it[i].quantity < it[j].quantity }
-    }
+  where it.size > 0, every i in 1..it.size { it[i - 1].quantity < it[i].quantity }
 
 // `min_order` is in units.
 pub data Product { min_order: Count, breaks: Breaks, carton: Carton }
