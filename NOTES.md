@@ -21,3 +21,23 @@
 4. Every price has one of the buyer's customary endings.
 5. The buyer never sees our costs, margins or notes.
 6. No product is left out, or priced from a row that couldn't be read, without our being told.
+
+## Other rules
+
+- A break moves up to the next full carton. If several land on one carton, the largest counts.
+- A product's breaks may be in any order, but two with the same quantity leave it out.
+- One bad cell leaves its whole product out. That includes a cost of 0, and a later row whose
+  details aren't written exactly as the first row's are.
+- Broken CSV, a row with the wrong number of cells, or a SKU that comes back after another product
+  stops the run, since rows that belong to a product may have been missed.
+- SKUs are compared exactly, apart from the spaces around them. A carton in the buyer's file that
+  matches no SKU gets a warning.
+- A row that's blank in all of the known columns is skipped.
+- The price that's aimed at is rounded up to four places before the nearest ending is chosen, and a
+  tie goes up.
+- Prices are written with 0, 2, 3 or 4 places, whichever the buyer's steps and endings need.
+- Costs, rates and measurements may have 9 places and reach about 9.2 billion. Prices may have 4
+  and reach 100 trillion. Anything beyond that is refused, and never rounded.
+- A SKU or a name that a spreadsheet would run as a formula or change, such as 007, gets a leading '.
+- `-o` begins the file with a byte-order mark, refuses to replace an input, and still saves when
+  some products were left out. Standard output has no mark.
