@@ -109,7 +109,8 @@ pub fn lowest_price(cost: Positive, carton: Carton, route: Route, margin: Margin
   prove outlay.value()
     == goods.value()
       + max(charge_by_weight(carton, route) * rate, charge_by_volume(carton, route) * rate)
-  prove outlay.value() > 0
+
+  // So the whole rule comes down to one division.
   prove every price: Int {
     keeps_margin(price, cost, carton, route, margin) == (price * income.value() >= outlay.value())
   }

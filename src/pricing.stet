@@ -79,6 +79,8 @@ pub fn quote(product: Product, terms: Terms) -> List<Tier>? {
 
   drafts = try draft_tiers(product, terms)
   merged = tiers.merge(drafts)
+
+  // Whichever break the factory charges for an order, merging didn't go below that break's draft.
   prove every tier in merged {
     every cartons: Count {
       every at in 0..product.breaks.size {

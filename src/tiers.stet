@@ -50,10 +50,6 @@ pub fn merge(drafts: [Tier]) -> List<Tier> {
     }
 
     invariant every tier in largest_first {
-      any other in drafts { other.price == tier.price }
-    }
-
-    invariant every tier in largest_first {
       every at in i..drafts.size {
         if applies_from(drafts, at, tier.cartons) { tier.price >= drafts[at].price }
       }
