@@ -2,6 +2,8 @@
 
 ## Open questions about the spec
 
+- **What if a note has a whole row of the list on one of its lines?** That's byte for byte what two
+  stray quotation marks make, so the run stops, and says to put the note on one line.
 - **Is margin a share of the price, or a markup on cost?** It's taken as a share of the price, so
   20% on a cost of 8 is 10, and not 9.60. That's the higher price, so it's safe on either reading.
 - **How do "margin" and "the minimum margin" differ?** They're taken as two settings. The price aims
@@ -30,6 +32,10 @@
   details aren't written exactly as the first row's are.
 - Broken CSV, a row with the wrong number of cells, or a SKU that comes back after another product
   stops the run, since rows that belong to a product may have been missed.
+- So does a cell of several lines that seems to be rows joined by stray quotation marks. One sign is
+  that it has the commas to end one row and begin another. The other is that it has two or more
+  figures, which are numbers or blanks set off by commas alone, as in `,100,41`. Either sign is
+  enough in a column that we read, and a note needs both.
 - SKUs are compared exactly, apart from the spaces around them. A carton in the buyer's file that
   matches no SKU gets a warning.
 - A row that's blank in all of the known columns is skipped.

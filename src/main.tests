@@ -1,5 +1,6 @@
 // These tests run the real main on a simulated machine.
 import server/scenarios { CommandResult, run_command }
+import ./stray_quotes
 
 const example_buyer: [u8] = embed "../examples/buyer.json"
 const example_list: [u8] = embed "../examples/factory.csv"
@@ -44,12 +45,55 @@ test "the example is quoted from a file or from standard input" with scenarios {
   })
 }
 
-test "notes never change the output" (note: Text) with scenarios {
+test "a note never changes the output, unless it's taken for rows" (text: Text) with scenarios {
+  note = each("", ",A,a,,10,5\n") + text
   cell = "\"{note.replace("\"", "\"\"")}\""
   input = "notes,{list_header}{cell},A,a,,10,5\n{cell},,,,,\n{cell},B,b,,10,6\n"
   with_tool(() => {
-    expect run_command("plain.json", input: input)
-      == CommandResult { stdout: quote_header + "A,a,10,1,10,5.00,CNY\nB,b,10,1,10,6.00,CNY\n" }
+    outcome = run_command("plain.json", input: input)
+    if stray_quotes.has_joined_rows(note, 0, 6, false) {
+      expect outcome.exit_code == 2 and outcome.stdout == quote_header
+    } else {
+      expect outcome
+        == CommandResult { stdout: quote_header + "A,a,10,1,10,5.00,CNY\nB,b,10,1,10,6.00,CNY\n" }
+    }
+  })
+}
+
+const full_header = "sku,name,moq,from_units,cost_cny,carton_units,carton_kg,carton_length_cm,carton_width_cm,carton_height_cm,notes\n"
+
+test "two stray quotation marks neither show a cost nor lose a product" with scenarios {
+  (column, rows) = each(
+    (2, "A,\"Lamp,100,100,41,12,10,60,40,40,SECRET\nB,Lamp 5\",100,100,44,12,10,60,40,40,\n"),
+    (11, "A,Lamp,100,100,41,12,10,60,40,40,\"note\nB,Lamp,100,100,44,12,10,60,40,40,size 5\"\n"),
+  )
+  with_tool(() => {
+    expect run_command("buyer.json", input: full_header + rows) == CommandResult {
+      exit_code: 2,
+      stdout: quote_header,
+      stderr: "export-quote: line 2: the cell in column {column} seems to hold other rows. Look for a stray quotation mark, or put the cell on one line. The quote is unfinished, so don't send it\n",
+    }
+  })
+}
+
+test "a real note or name may have several lines" with scenarios {
+  rows = """
+    A,"Lamp, white
+    台灯",,10,5,,,,,,"Ask Chen, Li or Wu.
+
+    1,000 pcs at 4.80, 2,000 at 4.50,
+    size 5"", in red, green, blue, black or white"
+    B,b,,10,6,,,,,,
+    """
+  with_tool(() => {
+    expect run_command("plain.json", input: full_header + rows) == CommandResult {
+      stdout: quote_header + """
+        "A","Lamp, white
+        台灯","10","1","10","5.00","CNY"
+        B,b,10,1,10,6.00,CNY
+
+        """,
+    }
   })
 }
 

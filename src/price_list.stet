@@ -1,8 +1,9 @@
 // Reads the factory's CSV a line at a time, and gathers each product's rows. Only the cells in the
-// columns below are kept, so notes go no further than this module.
+// columns below are kept, so notes are never passed on.
 import csv
 import system
 import unicode
+import ./stray_quotes
 
 pub table Column   | is_required: Bool {
   sku              | true
@@ -79,11 +80,14 @@ fn Reader.has_record(self, step: csv.LineResult) -> Bool {
 fn Reader.add_record(edit self) -> Listing? {
   line = @records.line
   header = @header else {
-    @header = read_header(@records.row, line)
+    names = read_header(@records.row, line)
+    names.check_quotes(@records.row, line)
+    @header = names
     return none
   }
 
   row = header.read_row(@records.row, line)
+  header.check_quotes(@records.row, line)
   if row.cells.all(cell => cell.is_empty()) { return none }
 
   // A spreadsheet exports merged cells as blanks, so a row with no SKU continues the product above.
@@ -121,6 +125,17 @@ fn read_header(cells: [Text], line: Int) -> Header {
   })
 
   Header { width: cells.size, positions }
+}
+
+fn Header.check_quotes(self, cells: [Text], line: Int) {
+  for position, cell in cells {
+    if stray_quotes.has_joined_rows(cell, position, @width, @positions.has(position)) {
+      fail Unreadable {
+        line,
+        reason: "the cell in column {position + 1} seems to hold other rows. Look for a stray quotation mark, or put the cell on one line",
+      }
+    }
+  }
 }
 
 fn Header.read_row(self, cells: [Text], line: Int) -> Row {

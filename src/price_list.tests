@@ -39,7 +39,7 @@ test "columns are found in any order and case, and the others are dropped" {
 }
 
 test "empty rows and notes are passed over" {
-  text = "sku,name,moq,from_units,cost_cny,notes\nA,a,1,1,9,\"x\nB,b,1,1,9,\"\n\n,,,,,y\n,,,5,8,"
+  text = "sku,name,moq,from_units,cost_cny,notes\nA,a,1,1,9,\"x\nB, b, 9,\"\n\n,,,,,y\n,,,5,8,"
   expect outline(text) == ["A [2, 6]"]
 }
 
@@ -54,4 +54,22 @@ test "a list whose rows can't be told apart is refused" {
     == "2: the text isn't UTF-8. In Excel, save the list as CSV UTF-8"
   expect refusal(heading + "A,a,1,1,9\nB,b,1,1,9\nA,a,1,5,8")
     == "4: A is also on line 2. Keep a product's rows together"
+}
+
+test "rows that stray quotation marks have joined are refused, whichever the column" {
+  columns = Column.all.map(column => Text(column.name)) + ["notes"]
+  var first = "A,a,1,1,9,1,1,1,1,1,x".split(',').map(cell => Text(cell))
+  var last = "B,b,1,1,9,1,1,1,1,1,y".split(',').map(cell => Text(cell))
+  at = each(0..11)
+  first[at] = "\"{first[at]}"
+  last[at] = "{last[at]}\""
+  between = each("", "\n", ",,,5,8,,,,,,\n")
+  expect refusal("{columns.join(",")}\n{first.join(",")}\n{between}{last.join(",")}")
+    .starts_with("2: the cell in column {at + 1} seems to hold other rows")
+}
+
+test "a heading may have several lines, but may not swallow a row" {
+  expect outline("sku,name,moq,from_units,cost_cny,\"备注\nnotes\"\nA,a,1,1,9,") == ["A [3]"]
+  expect refusal("sku,name,moq,from_units,cost_cny,\"notes\nA,a,1,1,9,5\"\nB,b,1,1,9,")
+    .starts_with("1: the cell in column 6 seems to hold other rows")
 }
