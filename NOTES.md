@@ -35,7 +35,8 @@
 - So does a cell of several lines that seems to be rows joined by stray quotation marks. One sign is
   that it has the commas to end one row and begin another. The other is that it has two or more
   figures, which are numbers or blanks set off by commas alone, as in `,100,41`. Either sign is
-  enough in a column that we read, and a note needs both.
+  enough in a column that we read, and a note needs both. A note with just the commas, or with just
+  three or more figures, is accepted with a warning.
 - SKUs are compared exactly, apart from the spaces around them. A carton in the buyer's file that
   matches no SKU gets a warning.
 - A row that's blank in all of the known columns is skipped.

@@ -66,7 +66,14 @@ fn write_quote(edit input: io.Reader, buyer: Buyer, add: fn([u8]) fails io.Error
 
 fn next_listing(edit input: io.Reader, edit reader: price_list.Reader) -> Listing? {
   while input.read_line() is some(line) {
-    if reader.add_line(line) is some(listing) { return listing }
+    finished = reader.add_line(line)
+    if reader.take_doubtful_line() is some(start) {
+      tell(
+        "line {start}: warning: a note of several lines begins here. If a quotation mark is stray, those lines are rows, and the quote is wrong"
+      )
+    }
+
+    if finished is some(listing) { return listing }
   }
 
   reader.finish()

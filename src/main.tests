@@ -46,16 +46,19 @@ test "the example is quoted from a file or from standard input" with scenarios {
 }
 
 test "a note never changes the output, unless it's taken for rows" (text: Text) with scenarios {
-  note = each("", ",A,a,,10,5\n") + text
+  note = each("", ",a,b,c,d,e\n", ",A,a,,10,5\n") + text
   cell = "\"{note.replace("\"", "\"\"")}\""
   input = "notes,{list_header}{cell},A,a,,10,5\n{cell},,,,,\n{cell},B,b,,10,6\n"
   with_tool(() => {
     outcome = run_command("plain.json", input: input)
-    if stray_quotes.has_joined_rows(note, 0, 6, false) {
-      expect outcome.exit_code == 2 and outcome.stdout == quote_header
-    } else {
-      expect outcome
-        == CommandResult { stdout: quote_header + "A,a,10,1,10,5.00,CNY\nB,b,10,1,10,6.00,CNY\n" }
+    quote = quote_header + "A,a,10,1,10,5.00,CNY\nB,b,10,1,10,6.00,CNY\n"
+    match stray_quotes.judge(note, 0, 6, false) {
+      :one_cell => expect outcome == CommandResult { stdout: quote }
+      :doubtful => {
+        expect outcome.exit_code == 0 and outcome.stdout == quote
+        expect outcome.stderr.count("warning: a note of several lines") == 3
+      }
+      :joined_rows => expect outcome.exit_code == 2 and outcome.stdout == quote_header
     }
   })
 }
@@ -93,6 +96,16 @@ test "a real note or name may have several lines" with scenarios {
         B,b,10,1,10,6.00,CNY
 
         """,
+    }
+  })
+}
+
+test "a note that may hide a row is accepted with a warning" with scenarios {
+  input = "sku,name,moq,from_units,cost_cny,notes\nA,a,,10,5,\"sizes\n36, 37, 38, 39, 40, 41\"\nB,b,,10,6,"
+  with_tool(() => {
+    expect run_command("plain.json", input: input) == CommandResult {
+      stdout: quote_header + "A,a,10,1,10,5.00,CNY\nB,b,10,1,10,6.00,CNY\n",
+      stderr: "export-quote: line 2: warning: a note of several lines begins here. If a quotation mark is stray, those lines are rows, and the quote is wrong\n",
     }
   })
 }

@@ -39,6 +39,7 @@ pub type Reader {
   header: Header? = none,
   current: Listing? = none,
   first_lines: Map<Text, Int> = Map(),  // Where each SKU so far began.
+  doubtful_line: Int? = none,
 }
 
 pub fn Reader.new() -> Reader {
@@ -48,6 +49,10 @@ pub fn Reader.new() -> Reader {
 }
 
 pub fn Reader.has_seen(self, sku: Str) -> Bool { @first_lines.has(sku) }
+
+// If the line that was just added ended a row with a note that may hide other rows, this returns
+// where that row began.
+pub fn Reader.take_doubtful_line(edit self) -> Int? { @doubtful_line.take() }
 
 // Takes a line with its ending. If that begins a new product, it returns the one before.
 pub fn Reader.add_line(edit self, line: [u8]) -> Listing? {
@@ -81,13 +86,13 @@ fn Reader.add_record(edit self) -> Listing? {
   line = @records.line
   header = @header else {
     names = read_header(@records.row, line)
-    names.check_quotes(@records.row, line)
+    if names.check_quotes(@records.row, line) { @doubtful_line = line }
     @header = names
     return none
   }
 
   row = header.read_row(@records.row, line)
-  header.check_quotes(@records.row, line)
+  if header.check_quotes(@records.row, line) { @doubtful_line = line }
   if row.cells.all(cell => cell.is_empty()) { return none }
 
   // A spreadsheet exports merged cells as blanks, so a row with no SKU continues the product above.
@@ -127,15 +132,21 @@ fn read_header(cells: [Text], line: Int) -> Header {
   Header { width: cells.size, positions }
 }
 
-fn Header.check_quotes(self, cells: [Text], line: Int) {
+// Fails if stray quotation marks have joined rows, and returns true if they only may have.
+fn Header.check_quotes(self, cells: [Text], line: Int) -> Bool {
+  var is_doubtful = false
   for position, cell in cells {
-    if stray_quotes.has_joined_rows(cell, position, @width, @positions.has(position)) {
-      fail Unreadable {
+    match stray_quotes.judge(cell, position, @width, @positions.has(position)) {
+      :one_cell => {}
+      :doubtful => is_doubtful = true
+      :joined_rows => fail Unreadable {
         line,
         reason: "the cell in column {position + 1} seems to hold other rows. Look for a stray quotation mark, or put the cell on one line",
       }
     }
   }
+
+  is_doubtful
 }
 
 fn Header.read_row(self, cells: [Text], line: Int) -> Row {

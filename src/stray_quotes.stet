@@ -3,17 +3,28 @@
 // same column. So all that we can go by is what the cell holds.
 import ./costing { Figure }
 
+// A doubtful cell is more likely a note than rows, so it's accepted with a warning.
+pub type Verdict = one_cell | doubtful | joined_rows
+
 const line_breaks = ascii_set("\r\n")
 
-// Says whether `cell`, at `position` in a row of `width` cells, has swallowed other cells. If we
-// read its column, it may reach the buyer or decide a price, so either sign is enough.
-pub fn has_joined_rows(cell: Str, position: Int, width: Int, is_read: Bool) -> Bool {
-  if cell.find_in(line_breaks) is none { return false }
+// `cell` is at `position` in a row of `width` cells. If we read its column, it may reach the buyer
+// or decide a price, so either sign is enough to refuse it.
+pub fn judge(cell: Str, position: Int, width: Int, is_read: Bool) -> Verdict {
+  if cell.find_in(line_breaks) is none { return :one_cell }
 
   lines = cell.split_in(line_breaks).list()
-  has_room = has_room_for_rows(lines, position, width)
-  has_figures = figure_count(lines) >= 2  // A row has at least a quantity and a cost.
-  if is_read { has_room or has_figures } else { has_room and has_figures }
+  verdict(is_read, has_room_for_rows(lines, position, width), figure_count(lines))
+}
+
+// A row has at least two figures, a quantity and a cost. So do many notes, as in 1,000.
+table verdict(is_read: Bool, has_room: Bool, figures: Int) -> Verdict {
+  true  | false | 0..=1 => :one_cell
+  true  | _     | _     => :joined_rows
+  false | false | 0..=2 => :one_cell
+  false | false | _     => :doubtful
+  false | true  | 0..=1 => :doubtful
+  false | true  | _     => :joined_rows
 }
 
 // A joined cell has the rest of one row on one line, and the start of another on a later line.
