@@ -1,5 +1,6 @@
 // These tests run the real main on a simulated machine.
 import server/scenarios { CommandResult, run_command }
+import ./list_model { cell_break, check_run }
 import ./stray_quotes
 
 const example_buyer: [u8] = embed "../examples/buyer.json"
@@ -230,5 +231,37 @@ test "a damaged file is quoted or reported, and never crashes the program" (
     outcome = run_command("buyer.json factory.csv")
     expect outcome.exit_code <= 2
     expect outcome.exit_code == 0 or not outcome.stderr.is_empty()
+    if is_list { check_run(damaged, buyers.parse(example_buyer), outcome) }
+  })
+}
+
+// Runs a list for the example's buyer, and checks the outcome against a plain reading of it.
+fn run_checked(list: [u8]) -> CommandResult {
+  outcome = run_command("buyer.json", input: list.replace(cell_break, "\n"))
+  check_run(list, buyers.parse(example_buyer), outcome)
+  outcome
+}
+
+test "after any one slip in the example, each product is quoted whole or reported" with scenarios {
+  slip = each("", ",", "\"", "\n", "0")
+  with_tool(() => {
+    for at in 0..example_list.size {
+      _ = run_checked(concat([example_list[..at], slip, example_list[at + 1..]]))
+    }
+  })
+}
+
+test "two stray quotation marks on any two lines of the example stop the run" with scenarios {
+  lines = example_list.utf8_lossy().lines().map(line => line.split(',').map(cell => Text(cell)))
+  column = each(0..11)
+  with_tool(() => {
+    for first in 0..lines.size {
+      for last in first + 1..lines.size {
+        var rows = copy lines
+        rows[first][column].insert(0, "\"")
+        rows[last][column].add("\"")
+        expect run_checked(rows.map(row => row.join(",")).join("\n")).exit_code == 2
+      }
+    }
   })
 }

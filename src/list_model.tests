@@ -1,0 +1,161 @@
+// A slow, plain reading of a price list, which says what a run has to print however the list is
+// damaged. It takes each line for a row, so no stray quotation mark can hide one from it. Of the
+// program's code it uses only `pricing.quote`, which has its own proofs and model.
+import csv
+import unicode
+import server/scenarios { CommandResult }
+import ./buyers { Buyer }
+import ./costing { Carton, Count, Figure, Money, Positive }
+import ./pricing { Break, Product }
+
+// This stands for a line break that really is inside a cell.
+pub const cell_break = "¶"
+
+const required = ["sku", "name", "moq", "from_units", "cost_cny"]
+
+const carton_columns = [
+  "carton_units", "carton_kg", "carton_length_cm", "carton_width_cm", "carton_height_cm",
+]
+
+data Row { cells: Map<Text, Text> }
+
+fn Row.get(self, column: Str) -> Text { @cells.get(column) else "" }
+
+// Each product's rows, as far as the line at which a run has to stop, if there is one.
+data Reading { products: List<List<Row>>, broken_line: Int? = none }
+
+fn cells_of(line: [u8]) -> List<Text>? {
+  text = try line.utf8()
+  [cells] = (csv.rows(text, ',') catch _ { return none }) else return none
+  cells.map(cell => Text(unicode.trim(cell)))
+}
+
+fn read_list(list: [u8]) -> Reading {
+  var names = List<Text>(), products = List<List<Row>>(), next_line = 1
+  for line in list.replace("\r\n", "\n").split('\n') {
+    broken = Reading { products, broken_line: next_line }
+    next_line += 1 + line.utf8_lossy().count(cell_break)
+    if line.is_empty() { continue }
+
+    cells = cells_of(line) else return broken
+    if names.is_empty() {
+      names = cells.map(cell => cell.lower_ascii())
+      if required.any(column => names.count(name => name == column) != 1) { return broken }
+      if carton_columns.any(column => names.count(name => name == column) > 1) { return broken }
+      continue
+    }
+
+    if cells.size != names.size { return broken }
+    var row = Row { cells: Map() }
+    for at, name in names {
+      if required.has(name) or carton_columns.has(name) { row.cells[name] = cells[at] }
+    }
+
+    sku = row.get("sku")
+    if row.cells.all((_, cell) => cell.is_empty()) { continue }
+    if edit products.last() is some(rows) and (sku.is_empty() or sku == rows[0].get("sku")) {
+      rows.push(row)
+    } else if products.any(rows => rows[0].get("sku") == sku) {
+      return broken
+    } else {
+      products.push([row])
+    }
+  }
+
+  Reading { products, broken_line: if names.is_empty() { 1 } else { none } }
+}
+
+fn count_of(cell: Str) -> Count? {
+  number = try Whole.read(cell)
+  Count.of(number.units)
+}
+
+type Whole = Decimal(0)
+
+fn figure_of(cell: Str) -> Positive? { Positive.of(try Figure.read(cell)) }
+
+fn agree(rows: [Row], columns: [Str]) -> Bool {
+  columns.all(column => rows.all(row => ["", rows[0].get(column)].has(row.get(column))))
+}
+
+fn factory_carton(rows: [Row]) -> Carton? {
+  if not agree(rows, carton_columns) { return none }
+  Carton {
+    units: try count_of(rows[0].get("carton_units")),
+    kg: try figure_of(rows[0].get("carton_kg")),
+    length_cm: try figure_of(rows[0].get("carton_length_cm")),
+    width_cm: try figure_of(rows[0].get("carton_width_cm")),
+    height_cm: try figure_of(rows[0].get("carton_height_cm")),
+  }
+}
+
+// A product's rows in the quote, with four places in each price, or none if it has to be left out.
+fn quoted_rows(rows: [Row], buyer: Buyer) -> List<List<Text>>? {
+  (sku, name, moq) = (rows[0].get("sku"), rows[0].get("name"), rows[0].get("moq"))
+  if sku.is_empty() or not agree(rows, ["name", "moq"]) { return none }
+
+  var breaks = List<Break>()
+  for row in rows {
+    quantity = try count_of(row.get("from_units"))
+    if breaks.any(other => other.quantity == quantity) { return none }
+    smaller = breaks.count(other => other.quantity < quantity)
+    breaks.insert(smaller, Break { quantity, cost: try figure_of(row.get("cost_cny")) })
+  }
+
+  carton: Carton = buyer.cartons.get(sku) else try factory_carton(rows)
+  min_order = if moq.is_empty() { breaks[0].quantity } else { try count_of(moq) }
+  tiers = try pricing.quote(Product { min_order, breaks, carton }, buyer.terms)
+  tiers.map(tier => [
+    sku,
+    name.replace(cell_break, "\n"),
+    "{carton.units}",
+    "{tier.cartons}",
+    "{i128(tier.cartons) * carton.units}",
+    tier.price.text(),
+    buyer.currency,
+  ])
+}
+
+fn printed_rows(stdout: Str) -> List<List<Text>> {
+  rows = csv.rows(stdout, ',') catch e { panic("the quote isn't CSV: {e}") }
+  rows[1..].map(row => {
+    var cells = row.map(cell => csv.unescape_formula(cell))
+    cells[5] = (Money.read(cells[5]) else panic("a price is a number")).text()
+    cells
+  })
+}
+
+// Each product is either quoted from all of its rows, or named on standard error. If a line is
+// broken, that only goes for the products that are known to have ended before it.
+pub fn check_run(list: [u8], buyer: Buyer, outcome: CommandResult) {
+  reading = read_list(list)
+  open = if reading.broken_line is none { 0 } else { 1 }
+  var expected = List<List<Text>>(), left_out = 0
+  for rows in reading.products.first_items(max(reading.products.size - open, 0)) {
+    if quoted_rows(rows, buyer) is some(quoted) {
+      expected.append(quoted)
+    } else {
+      left_out += 1
+      sku = rows[0].get("sku")
+      if not sku.chars.any(letter => letter.is_unsafe_to_print()) {
+        expect outcome.stderr.contains("so \"{sku}\" is left out\n")
+      }
+    }
+  }
+
+  printed = printed_rows(outcome.stdout)
+  match reading.broken_line {
+    none => {
+      expect outcome.exit_code == min(left_out, 1)
+      expect outcome.stderr.count(" is left out\n") == left_out
+      expect printed == expected
+    }
+    some(line) if outcome.stderr.contains("line {line}: warning: a note of several lines") =>
+      expect printed.first_items(expected.size) == expected
+    some(_) => {
+      expect outcome.exit_code == 2
+      expect outcome.stderr.ends_with("The quote is unfinished, so don't send it\n")
+      expect printed == expected
+    }
+  }
+}
