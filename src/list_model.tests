@@ -27,7 +27,7 @@ data Reading { products: List<List<Row>>, broken_line: Int? = none }
 fn cells_of(line: [u8]) -> List<Text>? {
   text = try line.utf8()
   [cells] = (csv.rows(text, ',') catch _ { return none }) else return none
-  cells.map(cell => Text(unicode.trim(cell)))
+  cells.map(cell => Text(unicode.trim(cell.replace(cell_break, "\n"))))
 }
 
 fn read_list(list: [u8]) -> Reading {
@@ -107,7 +107,7 @@ fn quoted_rows(rows: [Row], buyer: Buyer) -> List<List<Text>>? {
   tiers = try pricing.quote(Product { min_order, breaks, carton }, buyer.terms)
   tiers.map(tier => [
     sku,
-    name.replace(cell_break, "\n"),
+    name,
     "{carton.units}",
     "{tier.cartons}",
     "{i128(tier.cartons) * carton.units}",
@@ -137,6 +137,8 @@ pub fn check_run(list: [u8], buyer: Buyer, outcome: CommandResult) {
     } else {
       left_out += 1
       sku = rows[0].get("sku")
+
+      // A message escapes control characters, so a SKU that has one is only counted.
       if not sku.chars.any(letter => letter.is_unsafe_to_print()) {
         expect outcome.stderr.contains("so \"{sku}\" is left out\n")
       }

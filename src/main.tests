@@ -1,6 +1,7 @@
 // These tests run the real main on a simulated machine.
 import server/scenarios { CommandResult, run_command }
 import ./list_model { cell_break, check_run }
+import ./sloppy_lists { Column, Damage, Mistake, sloppy_list }
 import ./stray_quotes
 
 const example_buyer: [u8] = embed "../examples/buyer.json"
@@ -261,6 +262,22 @@ test "two stray quotation marks on any two lines of the example stop the run" wi
         rows[first][column].insert(0, "\"")
         rows[last][column].add("\"")
         expect run_checked(rows.map(row => row.join(",")).join("\n")).exit_code == 2
+      }
+    }
+  })
+}
+
+test "in a badly filled or damaged list, each product is quoted whole or reported" (
+  mistakes: [Mistake?; 6],
+  turn: Column,
+  damage: Damage,
+) with scenarios {
+  with_tool(() => {
+    for each_damage in [Damage.undamaged, damage] {
+      for line_ending in ["\n", "\r\n"] {
+        list = sloppy_list(mistakes.filter_map(it => it), turn, each_damage, line_ending)
+        outcome = run_checked(list)
+        expect not outcome.stdout.contains("SECRET") or each_damage.moves_a_comma()
       }
     }
   })

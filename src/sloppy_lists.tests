@@ -1,0 +1,95 @@
+// Makes price lists with the mistakes that people make in filling them in, and in editing the CSV.
+import ./list_model { cell_break }
+
+const note = "\"SECRET, ask Chen{cell_break}or Li\""
+
+// The example's buyer has a carton for PB-310.
+const good_rows = [
+  "sku,name,moq,from_units,cost_cny,carton_units,carton_kg,carton_length_cm,carton_width_cm,carton_height_cm,notes",
+  "A,Cable,500,500,3.2,240,9.6,45,35,30,SECRET",
+  ",,,5000,2.85,,,,,,",
+  ",,,1000,3.9,,,,,,SECRET",
+  "B,Lamp,100,50,41,12,10.8,62,48,40,",
+  "B,Lamp,100,500,38.5,12,10.8,62,48,40,SECRET",
+  "PB-310,Power bank,,200,152,40,17.2,40,30,22,SECRET",
+  ",,,1000,145,,,,,,",
+  "D,Fan,1,1,60,4,8,50,50,40,SECRET",
+]
+
+const fillings = ["", " ", "0", "-1", "7", " 500 ", "2.5", "1e2", "ask", "¥8", `"1,000"`, "A", "B"]
+const note_column = 10
+
+pub type Line = Int where 0 <= it <= 8
+pub type Row = Line where it >= 1
+pub type Column = Int where 0 <= it <= note_column
+pub type Filling = Int where 0 <= it < fillings.size
+
+// After these, the list is still valid CSV with a row on each line.
+pub type Mistake =
+  | fill(Row, Column, Filling)
+  | long_note(Row)
+  | only_a_note(Row)
+  | swap(Row, Row)
+  | overwrite(Row, Row)
+
+pub type Slip =
+  | opening_quote(Line, Column)
+  | closing_quote(Line, Column)
+  | extra_comma(Line, Column)
+  | lost_comma(Line, Column)
+  | lost_line_break(Line)
+  | blank_line(Line)
+
+// Two slips would seldom be quotation marks in one column, so `joined` is a case of its own.
+pub type Damage = undamaged | slips(Slip, Slip?) | joined(Line, Line, Column)
+
+// `turn` moves the columns round, so that any of them may come first.
+pub fn sloppy_list(mistakes: [Mistake], turn: Column, damage: Damage, line_ending: Str) -> Text {
+  var rows = good_rows.map(row => row.split(',').map(cell => Text(cell)))
+  for mistake in mistakes {
+    match mistake {
+      :fill(row, column, filling) => rows[row][column] = fillings[filling]
+      :long_note(row) => rows[row][note_column] = note
+      :only_a_note(row) => rows[row] = List.filled(note_column, Text("")) + [note]
+      :swap(one, other) => rows.swap(one, other)
+      :overwrite(row, source) => rows[row] = copy rows[source]
+    }
+  }
+
+  // From here on, each cell is followed by its comma or its line ending.
+  var lines = rows.map(row => (row[turn..] + row[..turn]).map(cell => (cell, Text(","))))
+  for edit line in lines { line[note_column].1 = line_ending }
+  for slip in slips_in(damage) {
+    match slip {
+      :opening_quote(line, column) => lines[line][column].0.insert(0, "\"")
+      :closing_quote(line, column) => lines[line][column].0.add("\"")
+      :extra_comma(line, column) => lines[line][column].0.add(",")
+      :lost_comma(line, column) => if column < note_column { lines[line][column].1 = "" }
+      :lost_line_break(line) => lines[line][note_column].1 = ""
+      :blank_line(line) => lines[line][note_column].1.add(line_ending)
+    }
+  }
+
+  lines.flat_map(line => line.map(((cell, after)) => cell + after)).join("")
+}
+
+fn slips_in(damage: Damage) -> List<Slip> {
+  match damage {
+    :undamaged => []
+    :slips(slip, none) => [slip]
+    :slips(slip, some(other)) => [slip, other]
+    :joined(one, other, column) => [
+      :opening_quote(min(one, other), column),
+      :closing_quote(max(one, other), column),
+    ]
+  }
+}
+
+// A row that loses one comma and gains another is a good row with other text in its cells. If that
+// puts a note in the name, it's the same as typing it there.
+pub fn Damage.moves_a_comma(self) -> Bool {
+  slips = slips_in(self)
+  slips.any(slip => {
+    slip is :lost_comma(line, _) and slips.any(other => other is :extra_comma(at, _) and at == line)
+  })
+}
