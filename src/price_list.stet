@@ -41,6 +41,7 @@ pub type Reader {
   first_lines: Map<Text, Int> = Map(),  // Where each SKU so far began.
   doubtful_line: Int? = none,
 }
+  claim if @current is some(listing) { @first_lines.has(listing.sku()) }
 
 pub fn Reader.new() -> Reader {
   var records = csv.line_reader(',')
@@ -54,14 +55,56 @@ pub fn Reader.has_seen(self, sku: Str) -> Bool { @first_lines.has(sku) }
 // where that row began.
 pub fn Reader.take_doubtful_line(edit self) -> Int? { @doubtful_line.take() }
 
+// Says whether `row` was given to the right product, and no other row was lost. A product is only
+// `finished` by a row of one that's new to the list, so it can't have more rows further down.
+spec fn Reader.has_added(self, before: Reader, row: Row, finished: Listing?) -> Bool {
+  sku = row.cell(:sku)
+  if every cell in row.cells { cell == "" } {
+    finished is none and @current == before.current
+  } else if before.current is some(earlier) and (sku == "" or sku == earlier.sku()) {
+    finished is none and @current is some(listing) and listing.rows == earlier.rows + [row]
+  } else {
+    finished == before.current
+      and not before.has_seen(sku)
+      and @current is some(listing)
+      and listing.rows == [row]
+  }
+}
+
+// Says whether the CSV record that has just ended became the header, or else a row.
+spec fn Reader.has_taken_record(self, before: Reader, finished: Listing?) -> Bool {
+  cells = @records.row
+  match before.header {
+    none => finished is none
+      and @current == before.current
+      and @header is some(header)
+      and header.is_read_from(cells)
+    some(header) => header.read_row(cells, @records.line) returns row
+      and header.gives(row, cells)
+      and @has_added(before, row, finished)
+  }
+}
+
 // Takes a line with its ending. If that begins a new product, it returns the one before.
 pub fn Reader.add_line(edit self, line: [u8]) -> Listing? {
+  claim if succeeds {
+    (csv.LineReader.add_line returned :row and @has_taken_record(old self, result))
+      or (csv.LineReader.add_line returned :need_input
+        and result is none
+        and @current == old @current)
+  }
+
+  claim if old @header is not none { @header == old @header }
+  claim every sku, _ in old @first_lines { @first_lines.has(sku) }
+
   step = @records.add_line(line)
   if @has_record(step) { @add_record() } else { none }
 }
 
 // Returns the last product, once every line has been added.
 pub fn Reader.finish(edit self) -> Listing? {
+  claim if succeeds { result == old @current }
+
   step = @records.end()
   if @has_record(step) { panic("add_line returns every whole record") }
   if @header is none {
@@ -93,6 +136,12 @@ fn Reader.add_record(edit self) -> Listing? {
 
   row = header.read_row(@records.row, line)
   if header.check_quotes(@records.row, line) { @doubtful_line = line }
+  @add_row(row)
+}
+
+fn Reader.add_row(edit self, take row: Row) -> Listing? {
+  claim if succeeds { @has_added(old self, row, result) }
+
   if row.cells.all(cell => cell.is_empty()) { return none }
 
   // A spreadsheet exports merged cells as blanks, so a row with no SKU continues the product above.
@@ -105,16 +154,37 @@ fn Reader.add_record(edit self) -> Listing? {
   // The earlier rows have been quoted already, and these may contradict that quote.
   if @first_lines.get(sku) is some(first) {
     fail Unreadable {
-      line,
+      line: row.line,
       reason: "{sku} is also on line {first}. Keep a product's rows together",
     }
   }
 
-  @first_lines[sku] = line
+  @first_lines[sku] = row.line
   replace(edit @current, Listing { rows: [row] })
 }
 
+// Says whether each column's position is that of the one heading that names it.
+spec fn Header.is_read_from(self, headings: [Text]) -> Bool {
+  @width == headings.size and every column: Column {
+    every at in 0..headings.size {
+      (unicode.trim(headings[at]).lower_ascii() == column.name) == (@positions[Int(column)] == at)
+    }
+  }
+}
+
+// Says whether `row` has, for each column, the cell that's under its heading.
+spec fn Header.gives(self, row: Row, cells: [Text]) -> Bool {
+  cells.size == @width and every column: Column {
+    match @positions[Int(column)] {
+      some(at) => 0 <= at < cells.size and row.cell(column) == unicode.trim(cells[at])
+      none => row.cell(column) == ""
+    }
+  }
+}
+
 fn read_header(cells: [Text], line: Int) -> Header {
+  claim if succeeds { result.is_read_from(cells) }
+
   names = cells.map(cell => unicode.trim(cell).lower_ascii())
   positions = Column.all.map(column => {
     found = names.count(name => name == column.name)
@@ -150,6 +220,8 @@ fn Header.check_quotes(self, cells: [Text], line: Int) -> Bool {
 }
 
 fn Header.read_row(self, cells: [Text], line: Int) -> Row {
+  claim if succeeds { @gives(result, cells) }
+
   // A stray or missing comma would move a cost or a note into another column.
   if cells.size != @width {
     fail Unreadable {
