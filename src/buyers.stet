@@ -27,7 +27,23 @@ data BuyerFile {
 
 BuyerFile is Json
 
+spec fn has_settings(buyer: Buyer, file: BuyerFile) -> Bool {
+  terms = buyer.terms
+  buyer.currency == file.currency
+    and terms.route.exchange_rate == file.currency_in_yuan
+    and terms.route.per_kg == file.freight_per_kg
+    and terms.route.per_cbm == file.freight_per_cbm
+    and terms.margin == file.margin_percent
+    and terms.min_margin == (file.min_margin_percent else file.margin_percent)
+    and terms.bands == file.rounding
+    and identical(buyer.cartons, file.cartons)
+}
+
 pub fn parse(source: [u8]) -> Buyer {
+  claim if succeeds {
+    json.decode_strict<BuyerFile>(source) returns file and has_settings(result, file)
+  }
+
   file = json.decode_strict<BuyerFile>(source)
   route = Route {
     exchange_rate: file.currency_in_yuan,

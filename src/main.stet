@@ -9,6 +9,7 @@ import ./buyers { Buyer }
 import ./price_list { Listing, Unreadable }
 import ./pricing
 import ./products { Refusal }
+import ./rules
 import ./sheet { Offer, Sheet }
 
 // Rewrites a factory's price list in yuan as a quote for one overseas buyer.
@@ -26,10 +27,13 @@ const products_left_out: u8 = 1
 const no_usable_quote: u8 = 2
 
 fn offer_for(listing: Listing, buyer: Buyer) -> Offer {
+  claim if succeeds { rules.keeps_rules(result, listing, buyer) }
+
   first = listing.rows[0]
   product = products.parse(listing, buyer.cartons.get(listing.sku()))
   tiers = pricing.quote(product, buyer.terms)
     else fail Refusal { line: first.line, reason: "its price would be above 100 trillion" }
+  proof rules.quote_never_loses(listing, product, buyer.terms)
   if product.first_rise() is some(quantity) {
     tell(
       "line {first.line}: warning: the cost of \"{listing.sku()}\" rises at {quantity} units, which may raise the price of smaller orders too"

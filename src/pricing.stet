@@ -27,7 +27,7 @@ pub data Terms { route: Route, margin: Margin, min_margin: Margin, bands: Bands 
   where min_margin <= margin
 
 // Says whether the factory charges `breaks[at]` for an order of this many units.
-spec fn is_charged(breaks: Breaks, at: Int, units: Int) -> Bool {
+pub spec fn is_charged(breaks: Breaks, at: Int, units: Int) -> Bool {
   0 <= at < breaks.size
     and breaks[at].quantity <= units
     and (at + 1 == breaks.size or units < breaks[at + 1].quantity)

@@ -1,0 +1,94 @@
+// Rules 1 to 4 of NOTES.md, said of the cells in the factory's list and not of what the code made
+// of them. Nothing here runs.
+import ./buyers { Buyer }
+import ./costing { Carton, Count, keeps_margin }
+import ./price_list { Listing }
+import ./pricing { Break, Breaks, Product, Terms, is_charged }
+import ./products { has_break, has_count, lists_breaks, ships_in }
+import ./rounding { is_customary }
+import ./sheet { Offer }
+import ./tiers { Tier, gets_cheaper }
+
+pub spec fn keeps_rules(offer: Offer, listing: Listing, buyer: Buyer) -> Bool {
+  offer.sku == listing.sku()
+    and offer.name == listing.rows[0].cell(:name)
+    and offer.tiers.size > 0
+    and gets_cheaper(offer.tiers)
+    and (every tier in offer.tiers { is_customary(tier.price, buyer.terms.bands) })
+    and (every tier in offer.tiers { can_order(listing, tier.cartons * offer.carton_units) })
+    and any carton: Carton {
+      ships_in(listing, buyer.cartons.get(listing.sku()), carton)
+        and carton.units == offer.carton_units
+        and every tier in offer.tiers { never_loses(tier, listing, carton, buyer.terms) }
+    }
+}
+
+// Says whether an order reaches the minimum on every row, and some row gives a cost for it.
+pub spec fn can_order(listing: Listing, units: Int) -> Bool {
+  (every row in listing.rows {
+    every least: Count {
+      if row.cell(:moq) != "" and has_count(row, :moq, least) { least <= units }
+    }
+  })
+    and any row in listing.rows {
+      any factory: Break { has_break(row, factory) and factory.quantity <= units }
+    }
+}
+
+// Says whether `factory` is on the row with the largest quantity that the order reaches.
+pub spec fn is_listed_for(listing: Listing, factory: Break, units: Int) -> Bool {
+  factory.quantity <= units
+    and (any row in listing.rows { has_break(row, factory) })
+    and every row in listing.rows {
+      every other: Count {
+        if has_count(row, :from_units, other) { other <= factory.quantity or other > units }
+      }
+    }
+}
+
+// No order of whole cartons, from the tier's start up, loses the minimum margin at its price.
+pub spec fn never_loses(tier: Tier, listing: Listing, carton: Carton, terms: Terms) -> Bool {
+  every cartons: Count {
+    every factory: Break {
+      if cartons >= tier.cartons and is_listed_for(listing, factory, cartons * carton.units) {
+        keeps_margin(tier.price.units, factory.cost, carton, terms.route, terms.min_margin)
+      }
+    }
+  }
+}
+
+// Carries what `pricing.quote` claims about a product's breaks over to the rows that they came
+// from.
+pub proof fn quote_never_loses(listing: Listing, product: Product, terms: Terms) {
+  require lists_breaks(listing, product.breaks)
+  claim if pricing.quote(product, terms) is some(quoted) {
+    every tier in quoted { never_loses(tier, listing, product.carton, terms) }
+  }
+
+  breaks = product.breaks
+  size = product.carton.units
+  prove every cartons: Count {
+    every factory: Break {
+      if is_listed_for(listing, factory, cartons * size) {
+        any at in 0..breaks.size {
+          breaks[at] == factory and is_charged(breaks, at, cartons * size)
+        }
+      }
+    }
+  } by {
+    listed_is_charged(listing, breaks, factory, cartons * size)
+  }
+}
+
+// The break that the rows give for an order is the one that `pricing.quote` allows for.
+proof fn listed_is_charged(listing: Listing, breaks: Breaks, factory: Break, units: Int) {
+  require lists_breaks(listing, breaks)
+  claim if is_listed_for(listing, factory, units) {
+    any at in 0..breaks.size { breaks[at] == factory and is_charged(breaks, at, units) }
+  }
+
+  if is_listed_for(listing, factory, units) {
+    prove any at in 0..breaks.size { breaks[at] == factory }
+    prove every other in breaks { other.quantity <= factory.quantity or other.quantity > units }
+  }
+}
