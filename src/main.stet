@@ -12,6 +12,9 @@ import ./products { Refusal }
 import ./rules
 import ./sheet { Offer, Sheet }
 
+// Apart from --help, the quote is all that goes to standard output, where a buyer may see it.
+claim never uses Stdout except [io.save_or_print, cli.read, cli.report]
+
 // Rewrites a factory's price list in yuan as a quote for one overseas buyer.
 data Options {
   buyer: cli.File,        // the buyer's terms, as JSON
@@ -45,17 +48,47 @@ fn offer_for(listing: Listing, buyer: Buyer) -> Offer {
 
 // Returns how many products were left out.
 fn write_quote(edit input: io.Reader, buyer: Buyer, add: fn([u8]) fails io.Error) -> Int {
+  // After the header, all that's printed is the offer for the product that was just read.
+  claim before print(text, _) {
+    last Sheet.header returned text
+      or (last next_listing returned some(listing)
+        and last offer_for(listing, _) returned offer
+        and last Sheet.rows(page, offer) returned text
+        and page.currency == buyer.currency)
+  }
+
+  claim before offer_for(_, terms) { identical(terms, buyer) }
+
+  // Each product, to the end of the list, is printed or else named and counted.
+  claim if succeeds {
+    after next_listing returned some(listing) {
+      offer_for(listing, _) returned _ or tell_left_out(listing, _) called
+    }
+  }
+
+  claim if succeeds {
+    after offer_for returned offer { Sheet.rows(_, offer) called }
+  }
+
+  claim if succeeds {
+    after Sheet.rows returned text { print(text, _) returned _ }
+  }
+
+  claim if succeeds {
+    last next_listing returned none and result == tell_left_out.calls.size
+  }
+
   var reader = price_list.Reader.new(), page = Sheet.new(buyer.currency, buyer.terms.bands)
   var left_out = 0
-  add(page.header())
+  print(page.header(), add)
   while next_listing(edit input, edit reader) is some(listing) {
     offer = offer_for(listing, buyer) catch refusal {
-      tell("line {refusal.line}: {refusal.reason}, so \"{listing.sku()}\" is left out")
+      tell_left_out(listing, refusal)
       left_out += 1
       continue
     }
 
-    add(page.rows(offer))
+    print(page.rows(offer), add)
   }
 
   // If a SKU is misspelled in the buyer's file, its product was quoted in the factory's carton.
@@ -68,7 +101,29 @@ fn write_quote(edit input: io.Reader, buyer: Buyer, add: fn([u8]) fails io.Error
   left_out
 }
 
+// A claim can't name the calls of `add` itself, so the quote has to be printed through this.
+fn print(text: Text, add: fn([u8]) fails io.Error) { add(text) }
+
+fn tell_left_out(listing: Listing, refusal: Refusal) {
+  tell("line {refusal.line}: {refusal.reason}, so \"{listing.sku()}\" is left out")
+}
+
 fn next_listing(edit input: io.Reader, edit reader: price_list.Reader) -> Listing? {
+  // No line is skipped, and no product that the reader finishes is dropped.
+  claim if succeeds {
+    after io.Reader.read_line returned some(line) { price_list.Reader.add_line(_, line) returned _ }
+  }
+
+  claim if succeeds {
+    every price_list.Reader.add_line returned finished { finished is none or finished == result }
+  }
+
+  claim before price_list.Reader.finish(_) { last io.Reader.read_line returned none }
+  claim if succeeds {
+    (result is not none and last price_list.Reader.add_line returned result)
+      or last price_list.Reader.finish returned result
+  }
+
   while input.read_line() is some(line) {
     finished = reader.add_line(line)
     if reader.take_doubtful_line() is some(start) {
@@ -100,6 +155,13 @@ fn overwrites_input(options: Options, redirected: io.File?) -> Bool {
 }
 
 fn run(options: Options) -> u8 {
+  claim before write_quote(_, buyer, _) {
+    last buyers.parse returned parsed and identical(parsed, buyer)
+  }
+
+  claim io.save_or_print.calls.size <= 1
+  claim if succeeds and result == 0 { write_quote returned 0 }
+
   // After `< file`, this takes the place of standard input.
   redirected = if options.price_list is none { io.open_stdin() } else { none }
   if overwrites_input(options, redirected) { return give_up("--out is one of the inputs") }
