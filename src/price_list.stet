@@ -135,7 +135,12 @@ fn Reader.add_record(edit self) -> Listing? {
   }
 
   row = header.read_row(@records.row, line)
-  if header.check_quotes(@records.row, line) { @doubtful_line = line }
+
+  // Most rows have no quotation mark, and it's quicker to see that than to look at each cell.
+  if @records.raw_lines().has('"') and header.check_quotes(@records.row, line) {
+    @doubtful_line = line
+  }
+
   @add_row(row)
 }
 

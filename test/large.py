@@ -95,3 +95,19 @@ rows = "".join(f",,,{units},{10**7 - units * 10},,,,,\n" for units in range(2, 6
 header = "sku,name,moq,from_units,cost_cny," + ",".join(f"carton_{c}" for c in CARTON)
 subprocess.run([os.environ["PROGRAM"], "buyer.json"], text=True, check=True, timeout=40,
                input=f"{header}\nA,Widget,1,1,10000000,1,1,1,1,1\n{rows}", stdout=subprocess.DEVNULL)
+
+# However many products are left out, each one is named, and the others are still quoted.
+rows = "".join(f"P-{n},Widget,1,1,{'ask' if n % 2 else 8},1,1,1,1,1\n" for n in range(100_000))
+run = subprocess.run([os.environ["PROGRAM"], "buyer.json"], text=True, capture_output=True,
+                     input=f"{header}\n{rows}")
+assert run.returncode == 1
+assert [line.split(",")[0] for line in run.stdout.splitlines()[1:]] == [
+    f"P-{n}" for n in range(0, 100_000, 2)]
+assert [line.split('"')[1] for line in run.stderr.splitlines()[:-1]] == [
+    f"P-{n}" for n in range(1, 100_000, 2)]
+
+# Stray quotation marks are found, and soon, even if they're at the two ends of the list.
+run = subprocess.run([os.environ["PROGRAM"], "buyer.json"], text=True, capture_output=True, timeout=40,
+                     input=f'{header}\nA,"Lamp,1,1,8,1,1,1,1,1\n{rows}B,Lamp 5",1,1,8,1,1,1,1,1\n')
+assert run.returncode == 2 and len(run.stdout.splitlines()) == 1
+assert "line 2: the cell in column 2 seems to hold other rows" in run.stderr
