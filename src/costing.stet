@@ -104,6 +104,7 @@ pub fn lowest_price(cost: Positive, carton: Carton, route: Route, margin: Margin
   share = whole(100 - margin)
   income = share.mul_int(carton.units).mul_int(rate).mul_int(two_scales).mul_int(figure_scale)
 
+  // These are the amounts that `keeps_margin` compares.
   prove goods.value() == goods_cost(cost, carton)
   prove income.value() == takings_per_step(carton, route, margin)
   prove outlay.value()

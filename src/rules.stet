@@ -86,9 +86,4 @@ proof fn listed_is_charged(listing: Listing, breaks: Breaks, factory: Break, uni
   claim if is_listed_for(listing, factory, units) {
     any at in 0..breaks.size { breaks[at] == factory and is_charged(breaks, at, units) }
   }
-
-  if is_listed_for(listing, factory, units) {
-    prove any at in 0..breaks.size { breaks[at] == factory }
-    prove every other in breaks { other.quantity <= factory.quantity or other.quantity > units }
-  }
 }

@@ -49,6 +49,7 @@ pub fn merge(drafts: [Tier]) -> List<Tier> {
       }
     }
 
+    // No tier so far is cheaper than a draft that applies to one of its orders.
     invariant every tier in largest_first {
       every at in i..drafts.size {
         if applies_from(drafts, at, tier.cartons) { tier.price >= drafts[at].price }
