@@ -44,6 +44,9 @@ Columns may be in any order and case, and any that aren't named here are ignored
 Keep a product's rows together, with its details on the first. Later rows may repeat them or leave
 them blank, even the `sku`. Write plain numbers, without ¥ or commas.
 
+A name or a note may have several lines. If those look like rows of the list, as they do between two
+stray quotation marks, the run stops or warns, and gives the line.
+
 ## The buyer's file
 
 JSON, such as [examples/buyer.json](examples/buyer.json). The first five settings are required.
@@ -63,20 +66,50 @@ and goes to the nearest customary price that keeps the minimum margin.
 
 ## What's proved
 
-For any product and terms, the tiers that are worked out keep these rules:
+**The prices.** For any product that's quoted, going by the cells in its rows and the settings in
+the buyer's file:
 
-- No order of whole cartons is priced below the factory's cost for that quantity, plus freight and
-  the minimum margin, in exact arithmetic.
+- No order of whole cartons is priced below the cost on the row for that quantity, plus freight and
+  the minimum margin, in exact arithmetic. The carton is the buyer's, or else the list's.
 - Each tier starts at more cartons than the one before, and is cheaper.
 - The first tier starts at the fewest whole cartons that reach both the minimum order and the
   factory's first break, and no tier starts below that.
 - Every price has a customary ending.
 
+**Reading.** Once the CSV has been split into cells:
+
+- Each cell is taken from under its own heading. Every row that isn't blank in those columns joins
+  the product above or begins a new one, or else the run stops.
+- Each of a product's rows gives one break, and there are no other breaks.
+- A product's rows are accepted exactly when they have a SKU, agree on its details, have good numbers
+  and repeat no quantity. They need a whole carton too, unless the buyer has one.
+
+**Writing.**
+
+- What's written for a product reads back as CSV with one row for each tier. A row has the `sku` and
+  `name` cells, the carton's units, the tier's start, its exact price and the currency, and nothing
+  else, apart from a ' that guards a cell in a spreadsheet.
+- Unless the run stops, it reads to the end, and each product is either written or passed to the
+  code that names it on standard error. The exit code isn't 0 if one was left out.
+
+The proofs stop at the libraries that split CSV into lines and cells, decode JSON and read a number
+from its digits, and at the call that sends text to standard output or a file. They don't rule out
+a crash.
+
 ## What's only tested
 
-- Reading the two files, choosing the carton, and writing the tiers out unchanged.
-- That a product is quoted at all, that later tiers start as early as they can, and that prices are
-  no higher than they should be. These are compared with two separate models, one of them on lists
-  of 10,000 products.
-- That notes and costs stay out. The code that writes the quote is never given them.
-- The messages and exit codes, and that `-o` leaves the old file or the whole new one.
+- That rows joined by two stray quotation marks stop the run, or at least get a warning, and that
+  real notes of several lines are accepted. This is a judgment from what a cell holds. It can miss
+  a joined row that also lacks some cells, or one with further stray marks.
+- That in a damaged or badly filled list, each product is quoted from all of its rows or named, or
+  else the run stops or warns at that line. Whole runs are compared with a plain reading of each
+  line, on generated lists and on five kinds of slip at every byte of the example.
+- That a well-filled product gets a price at all, that later tiers start as early as they can, and
+  that prices are no higher than they should be. These are compared with two separate models, one of
+  them on lists of 10,000 products.
+- The header row, the number of places in a price, and that no product is written twice.
+- The words of messages and warnings, which failures exit with 1 or 2, and that `-o` leaves the old
+  file or the whole new one.
+
+Nothing can catch a mistake that leaves a good row, such as a wrong cost, or a note that was typed in
+the `name` column.
