@@ -107,7 +107,8 @@ a crash.
 - That a well-filled product gets a price at all, that later tiers start as early as they can, and
   that prices are no higher than they should be. These are compared with two separate models, one of
   them on lists of 10,000 products.
-- The header row, the number of places in a price, and that no product is written twice.
+- The header row, the number of places in a price, that no product is written twice, and that the
+  quote holds nothing besides the header and those rows.
 - The words of messages and warnings, which failures exit with 1 or 2, and that `-o` leaves the old
   file or the whole new one.
 

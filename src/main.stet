@@ -192,6 +192,8 @@ fn run(options: Options) -> u8 {
 }
 
 fn main() -> u8 {
+  claim if result == 0 { run returned 0 or cli.report returned 0 }
+
   options = cli.read<Options>("export-quote") catch e { return cli.report(e) }
   run(options) catch e { give_up("{e}") }
 }

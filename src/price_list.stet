@@ -53,7 +53,11 @@ pub fn Reader.has_seen(self, sku: Str) -> Bool { @first_lines.has(sku) }
 
 // If the line that was just added ended a row with a note that may hide other rows, this returns
 // where that row began.
-pub fn Reader.take_doubtful_line(edit self) -> Int? { @doubtful_line.take() }
+pub fn Reader.take_doubtful_line(edit self) -> Int? {
+  claim @header == old @header and @current == old @current and @first_lines == old @first_lines
+
+  @doubtful_line.take()
+}
 
 // Says whether `row` was given to the right product, and no other row was lost. A product is only
 // `finished` by a row of one that's new to the list, so it can't have more rows further down.

@@ -16,6 +16,7 @@ pub spec fn keeps_rules(offer: Offer, listing: Listing, buyer: Buyer) -> Bool {
     and gets_cheaper(offer.tiers)
     and (every tier in offer.tiers { is_customary(tier.price, buyer.terms.bands) })
     and (every tier in offer.tiers { can_order(listing, tier.cartons * offer.carton_units) })
+    and not can_order(listing, (offer.tiers[0].cartons - 1) * offer.carton_units)
     and any carton: Carton {
       ships_in(listing, buyer.cartons.get(listing.sku()), carton)
         and carton.units == offer.carton_units
