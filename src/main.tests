@@ -128,6 +128,24 @@ test "a product with a bad row is left out whole, and the rest are quoted" with 
   })
 }
 
+test "a product whose SKU was forgotten doesn't lend its cost to the one above" with scenarios {
+  rows = """
+    PB-310,Power bank,200,200,152,40,17.2,40,30,22,20000 mAh
+    ,Power bank,200,500,60,80,15,40,30,22,5000 mAh
+    """
+  with_tool(() => {
+    expect run_command("buyer.json", input: full_header + rows) == CommandResult {
+      exit_code: 1,
+      stdout: quote_header,
+      stderr: """
+        export-quote: line 3: carton_units differs from line 2, so "PB-310" is left out
+        export-quote: the quote lacks 1 product
+
+        """,
+    }
+  })
+}
+
 test "a cost that rises with quantity lifts the smaller orders, with a warning" with scenarios {
   with_tool(() => {
     expect run_command(
