@@ -39,7 +39,7 @@ spec fn has_carton(row: Row, carton: Carton) -> Bool {
 }
 
 // Says whether every row has the first row's cell in `column`, or a blank.
-spec fn agrees(listing: Listing, column: Column) -> Bool {
+pub spec fn agrees(listing: Listing, column: Column) -> Bool {
   every row in listing.rows {
     row.cell(column) == "" or row.cell(column) == listing.rows[0].cell(column)
   }

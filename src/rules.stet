@@ -2,9 +2,9 @@
 // of them. Nothing here runs.
 import ./buyers { Buyer }
 import ./costing { Carton, Count, keeps_margin }
-import ./price_list { Listing }
+import ./price_list { Column, Listing }
 import ./pricing { Break, Breaks, Product, Terms, is_charged }
-import ./products { has_break, has_count, lists_breaks, ships_in }
+import ./products { agrees, has_break, has_count, lists_breaks, ships_in }
 import ./rounding { is_customary }
 import ./sheet { Offer }
 import ./tiers { Tier, gets_cheaper }
@@ -12,6 +12,7 @@ import ./tiers { Tier, gets_cheaper }
 pub spec fn keeps_rules(offer: Offer, listing: Listing, buyer: Buyer) -> Bool {
   offer.sku == listing.sku()
     and offer.name == listing.rows[0].cell(:name)
+    and is_one_product(listing)
     and offer.tiers.size > 0
     and gets_cheaper(offer.tiers)
     and (every tier in offer.tiers { is_customary(tier.price, buyer.terms.bands) })
@@ -22,6 +23,14 @@ pub spec fn keeps_rules(offer: Offer, listing: Listing, buyer: Buyer) -> Bool {
         and carton.units == offer.carton_units
         and every tier in offer.tiers { never_loses(tier, listing, carton, buyer.terms) }
     }
+}
+
+// Says whether the rows differ in nothing but their breaks, so that none is another product's.
+// The reader has already compared their SKUs.
+pub spec fn is_one_product(listing: Listing) -> Bool {
+  every column: Column {
+    column is :sku | :from_units | :cost_cny or agrees(listing, column)
+  }
 }
 
 // Says whether an order reaches the minimum on every row, and some row gives a cost for it.
