@@ -29,7 +29,7 @@
 - A break moves up to the next full carton. If several land on one carton, the largest counts.
 - A product's breaks may be in any order, but two with the same quantity leave it out.
 - One bad cell leaves its whole product out. That includes a cost of 0, and a later row whose
-  details aren't written exactly as the first row's are.
+  details aren't written exactly as the first row's are, even a carton that the buyer's replaces.
 - Broken CSV, a row with the wrong number of cells, or a SKU that comes back after another product
   stops the run, since rows that belong to a product may have been missed.
 - So does a cell of several lines that seems to be rows joined by stray quotation marks. One sign is

@@ -79,7 +79,6 @@ fn agree(rows: [Row], columns: [Str]) -> Bool {
 }
 
 fn factory_carton(rows: [Row]) -> Carton? {
-  if not agree(rows, carton_columns) { return none }
   Carton {
     units: try count_of(rows[0].get("carton_units")),
     kg: try figure_of(rows[0].get("carton_kg")),
@@ -93,6 +92,7 @@ fn factory_carton(rows: [Row]) -> Carton? {
 fn quoted_rows(rows: [Row], buyer: Buyer) -> List<List<Text>>? {
   (sku, name, moq) = (rows[0].get("sku"), rows[0].get("name"), rows[0].get("moq"))
   if sku.is_empty() or not agree(rows, ["name", "moq"]) { return none }
+  if not agree(rows, carton_columns) { return none }
 
   var breaks = List<Break>()
   for row in rows {

@@ -94,8 +94,7 @@ spec fn has_good_breaks(rows: [Row]) -> Bool {
 
 spec fn has_good_carton(listing: Listing) -> Bool {
   first = listing.rows[0]
-  agrees_on_carton(listing)
-    and is_count(first, :carton_units)
+  is_count(first, :carton_units)
     and is_figure(first, :carton_kg)
     and is_figure(first, :carton_length_cm)
     and is_figure(first, :carton_width_cm)
@@ -107,12 +106,13 @@ pub spec fn is_well_filled(listing: Listing, buyers_carton: Carton?) -> Bool {
   listing.sku() != ""
     and agrees(listing, :name)
     and agrees(listing, :moq)
+    and agrees_on_carton(listing)
     and (first.cell(:moq) == "" or is_count(first, :moq))
     and has_good_breaks(listing.rows)
     and (buyers_carton is not none or has_good_carton(listing))
 }
 
-// If the buyer has a carton for this product, the factory's isn't read.
+// If the buyer has a carton for this product, the factory's may be incomplete.
 pub fn parse(listing: Listing, buyers_carton: Carton?) -> Product {
   claim succeeds == is_well_filled(listing, buyers_carton)
   claim if succeeds { lists_breaks(listing, result.breaks) }
@@ -123,6 +123,7 @@ pub fn parse(listing: Listing, buyers_carton: Carton?) -> Product {
   if listing.sku().is_empty() { fail Refusal { line: first.line, reason: "sku is blank" } }
 
   check_agreement(listing, [:name, :moq])
+  check_agreement(listing, carton_columns)
   Product {
     min_order: if first.cell(:moq).is_empty() { 1 } else { read_count(first, :moq) },
     breaks: read_breaks(listing),
@@ -174,7 +175,6 @@ fn read_carton(listing: Listing) -> Carton {
   claim succeeds == has_good_carton(listing)
   claim if succeeds { has_carton(listing.rows[0], result) }
 
-  check_agreement(listing, carton_columns)
   row = listing.rows[0]
   if carton_columns.all(column => row.cell(column).is_empty()) {
     fail Refusal { line: row.line, reason: "neither the list nor the buyer's file gives a carton" }
