@@ -192,6 +192,17 @@ test "a row that can't be read stops the quote before the product that it may be
   })
 }
 
+test "a second list isn't read under the first one's headings" with scenarios {
+  input = list_header + "A,a,,10,5\nsku,name,moq,cost_cny,from_units\nB,b,,41,10\n"
+  with_tool(() => {
+    expect run_command("plain.json", input: input) == CommandResult {
+      exit_code: 2,
+      stdout: quote_header,
+      stderr: "export-quote: line 3: this is a second header. Keep to one, or quote each list by itself. The quote is unfinished, so don't send it\n",
+    }
+  })
+}
+
 test "nothing is printed without good terms and a list" with scenarios {
   with_tool(() => {
     scenarios.write_file("bad.json", plain_buyer.replace(`percent": 0`, `percent": 100`))
