@@ -1,7 +1,7 @@
 // These tests run the real main on a simulated machine.
 import server/scenarios { CommandResult, run_command }
 import ./list_model { cell_break, check_run }
-import ./sloppy_lists { Column, Damage, Mistake, sloppy_list }
+import ./sloppy_lists { Column, Damage, Mistake, sloppy_list, with_second_header }
 import ./stray_quotes
 
 const example_buyer: [u8] = embed "../examples/buyer.json"
@@ -307,6 +307,26 @@ test "in a badly filled or damaged list, each product is quoted whole or reporte
         list = sloppy_list(mistakes.filter_map(it => it), turn, each_damage, line_ending)
         outcome = run_checked(list)
         expect not outcome.stdout.contains("SECRET") or each_damage.moves_a_comma()
+      }
+    }
+  })
+}
+
+test "wherever a list has a second header, the quote is the same or the run stops" (
+  swaps: [(Column, Column); 3],
+  has_mark: Bool,
+  is_upper: Bool,
+) with scenarios {
+  with_tool(() => {
+    whole = run_checked(sloppy_list([], 0, :undamaged, "\n"))
+    for line in 1..=8 {
+      outcome =
+        run_command("buyer.json", input: with_second_header(line, swaps, has_mark, is_upper))
+      if outcome.exit_code == 2 {
+        expect whole.stdout.starts_with(outcome.stdout)
+        expect outcome.stderr.contains("line {line + 1}: ")
+      } else {
+        expect outcome.stdout == whole.stdout
       }
     }
   })

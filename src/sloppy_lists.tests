@@ -73,6 +73,26 @@ pub fn sloppy_list(mistakes: [Mistake], turn: Column, damage: Damage, line_endin
   lines.flat_map(line => line.map(((cell, after)) => cell + after)).join("")
 }
 
+// The good list, with the header repeated above `line`, as if that began another page or file. From
+// there on the columns are swapped. A file may begin with a byte-order mark.
+pub fn with_second_header(
+  line: Row,
+  swaps: [(Column, Column)],
+  has_mark: Bool,
+  is_upper: Bool,
+) -> Text {
+  header = if is_upper { good_rows[0].upper_ascii() } else { Text(good_rows[0]) }
+  var rest = [header] + good_rows[line..].map(row => Text(row))
+  for edit row in rest {
+    var cells = row.split(',').map(cell => Text(cell))
+    for (one, other) in swaps { cells.swap(one, other) }
+    row = cells.join(",")
+  }
+
+  mark = if has_mark { "\u{feff}" } else { "" }
+  "{good_rows[..line].join("\n")}\n{mark}{rest.join("\n")}\n"
+}
+
 fn slips_in(damage: Damage) -> List<Slip> {
   match damage {
     :undamaged => []
