@@ -32,6 +32,7 @@
   details aren't written exactly as the first row's are, even a carton that the buyer's replaces.
 - Broken CSV, a row with the wrong number of cells, or a SKU that comes back after another product
   stops the run, since rows that belong to a product may have been missed.
+- So does a second header, which is a row with three or more of the known headings in it.
 - So does a cell of several lines that seems to be rows joined by stray quotation marks. One sign is
   that it has the commas to end one row and begin another. The other is that it has two or more
   figures, which are numbers or blanks set off by commas alone, as in `,100,41`. Either sign is

@@ -138,6 +138,14 @@ fn Reader.add_record(edit self) -> Listing? {
     return none
   }
 
+  // The rows below another header may have other columns, or belong to the product above it.
+  if looks_like_header(@records.row) {
+    fail Unreadable {
+      line,
+      reason: "this is a second header. Keep to one, or quote each list by itself",
+    }
+  }
+
   row = header.read_row(@records.row, line)
 
   // Most rows have no quotation mark, and it's quicker to see that than to look at each cell.
@@ -209,6 +217,16 @@ fn read_header(cells: [Text], line: Int) -> Header {
   })
 
   Header { width: cells.size, positions }
+}
+
+// A name or a note could be a word such as MOQ, but three cells in one row wouldn't be.
+fn looks_like_header(cells: [Text]) -> Bool {
+  headings = cells.count(cell => {
+    word = unicode.trim(cell)
+    Column.all.any(column => word.equals_no_case_ascii(column.name))
+  })
+
+  headings >= 3
 }
 
 // Fails if stray quotation marks have joined rows, and returns true if they only may have.

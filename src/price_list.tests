@@ -56,6 +56,12 @@ test "a list whose rows can't be told apart is refused" {
     == "4: A is also on line 2. Keep a product's rows together"
 }
 
+test "a second header is refused even if it lacks columns, but a row may hold a heading or two" {
+  expect refusal(heading + "A,a,1,1,9\n货号,Name, MOQ ,from_units,cost_usd")
+    == "3: this is a second header. Keep to one, or quote each list by itself"
+  expect outline(heading + "SKU,Name,1,1,9") == ["SKU [2]"]
+}
+
 test "rows that stray quotation marks have joined are refused, whichever the column" {
   columns = Column.all.map(column => Text(column.name)) + ["notes"]
   var first = "A,a,1,1,9,1,1,1,1,1,x".split(',').map(cell => Text(cell))
