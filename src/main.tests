@@ -168,6 +168,13 @@ test "a buyer's carton that matches no product gets a warning" with scenarios {
   })
 }
 
+test "a buyer's carton is used even if its SKU was pasted with a space" with scenarios {
+  with_tool(() => {
+    scenarios.write_file("buyer.json", example_buyer.replace(`"PB-310"`, `"PB-310 "`))
+    expect run_command("buyer.json factory.csv") == CommandResult { stdout: example_quote }
+  })
+}
+
 test "a price that's too large is left out" with scenarios {
   with_tool(() => {
     scenarios.write_file("tiny.json", plain_buyer.replace(`yuan": 1`, `yuan": 0.000000001`))
