@@ -1,5 +1,6 @@
 // Reads the JSON file that holds one buyer's terms.
 import json { Json }
+import unicode
 import ./costing { Carton, FreightRate, Margin, Positive, Route }
 import ./pricing { Terms }
 import ./rounding { Band, Bands }
@@ -36,7 +37,17 @@ spec fn has_settings(buyer: Buyer, file: BuyerFile) -> Bool {
     and terms.margin == file.margin_percent
     and terms.min_margin == (file.min_margin_percent else file.margin_percent)
     and terms.bands == file.rounding
-    and identical(buyer.cartons, file.cartons)
+    and has_cartons(buyer.cartons, file.cartons)
+}
+
+// Says whether each carton that's `written`, and no other, is under its SKU as the list's reader
+// would give it.
+spec fn has_cartons(by_sku: Map<Text, Carton>, written: Map<Text, Carton>) -> Bool {
+  (every sku, carton in written { by_sku.get(unicode.trim(sku)) == carton }) and every sku: Text {
+    if by_sku.has(sku) {
+      any spelling, _ in written { unicode.trim(spelling) == sku }
+    }
+  }
 }
 
 pub fn parse(source: [u8]) -> Buyer {
