@@ -39,7 +39,7 @@
   enough in a column that we read, and a note needs both. A note with just the commas, or with just
   three or more figures, is accepted with a warning.
 - SKUs are compared exactly, apart from the spaces around them. A carton in the buyer's file that
-  matches no SKU gets a warning.
+  matches no SKU gets a warning, and a file with two cartons for one SKU is refused.
 - A row that's blank in all of the known columns is skipped.
 - The price that's aimed at is rounded up to four places before the nearest ending is chosen, and a
   tie goes up.

@@ -28,6 +28,13 @@ data BuyerFile {
 
 BuyerFile is Json
 
+// Two of the buyer's cartons have SKUs that differ only in the spaces around them.
+pub data RepeatedSku { sku: Text }
+
+pub RepeatedSku is Shown {
+  fn text(self) -> Text { "\"cartons\": has \"{@sku}\" twice" }
+}
+
 spec fn has_settings(buyer: Buyer, file: BuyerFile) -> Bool {
   terms = buyer.terms
   buyer.currency == file.currency
@@ -69,5 +76,18 @@ pub fn parse(source: [u8]) -> Buyer {
     bands: file.rounding,
   }
 
-  Buyer { currency: file.currency, terms, cartons: file.cartons }
+  Buyer { currency: file.currency, terms, cartons: trim_skus(file.cartons) }
+}
+
+fn trim_skus(written: Map<Text, Carton>) -> Map<Text, Carton> {
+  claim if succeeds { has_cartons(result, written) }
+
+  var by_sku = Map<Text, Carton>()
+  for spelling, carton in written {
+    sku = unicode.trim(spelling)
+    if by_sku.has(sku) { fail RepeatedSku { sku } }
+    by_sku[sku] = carton
+  }
+
+  by_sku
 }

@@ -27,6 +27,14 @@ test "a buyer may have a lower minimum, endings and cartons" {
     == Carton { units: 6, kg: 1.5, length_cm: 30, width_cm: 20, height_cm: 10 }
 }
 
+test "the spaces around a carton's SKU don't count, so they can't tell two cartons apart" {
+  box = `{"units": 6, "kg": 1, "length_cm": 1, "width_cm": 1, "height_cm": 1}`
+  spaced = each(" A", "A ", "\u{a0}A\u{3000}")
+  expect parse("\{{required}, \"cartons\": \{\"{spaced}\": {box}}}").cartons.keys() == ["A"]
+  expect refusal("{required}, \"cartons\": \{\"A\": {box}, \"{spaced}\": {box}}")
+    == `"cartons": has "A" twice`
+}
+
 test "a missing, misspelled or impossible setting is refused" {
   expect refusal(required.replace(`, "freight_per_cbm": 150`, "")) == `"freight_per_cbm": is needed`
   expect refusal(required + `, "min_margin": 5`)

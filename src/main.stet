@@ -3,7 +3,6 @@
 // Reads a factory's price list a product at a time, and prints a quote on the buyer's terms.
 import cli
 import io
-import json
 import system
 import ./buyers { Buyer }
 import ./price_list { Listing, Unreadable }
@@ -166,9 +165,8 @@ fn run(options: Options) -> u8 {
   redirected = if options.price_list is none { io.open_stdin() } else { none }
   if overwrites_input(options, redirected) { return give_up("--out is one of the inputs") }
 
-  buyer = buyers.parse(io.read(options.buyer.path())) catch json.Error(e) {
-    return give_up("{options.buyer.text()}: {e}")
-  }
+  settings = io.read(options.buyer.path())
+  buyer = buyers.parse(settings) catch e { return give_up("{options.buyer.text()}: {e}") }
 
   var input = if redirected is some(file) {
     file.reader()
