@@ -19,6 +19,11 @@ test "a spreadsheet won't run a name or change a SKU" {
     == `"'007","'=1+1","1","1","1","1.00","USD"` + "\n"
 }
 
+test "a spreadsheet won't turn a SKU into a date" {
+  expect csv.rows(rows_of("DEC-10", "Vase", 1, [Tier { cartons: 1, price: 1 }]), ',')
+    == [["'DEC-10", "Vase", "1", "1", "1", "1.00", "USD"]]
+}
+
 test "a start may be more units than an Int holds" {
   expect rows_of("A", "", 2, [Tier { cartons: 1 << 62, price: 1 }])
     == "A,,2,4611686018427387904,9223372036854775808,1.00,USD\n"
