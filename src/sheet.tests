@@ -24,6 +24,41 @@ test "a spreadsheet won't turn a SKU into a date" {
     == [["'DEC-10", "Vase", "1", "1", "1", "1.00", "USD"]]
 }
 
+type Month =
+  | january
+  | february
+  | march
+  | april
+  | may
+  | june
+  | july
+  | august
+  | september
+  | october
+  | november
+  | december
+
+type DayOrYear = Int where 1 <= it <= 9999
+
+fn written(sku: Str, name: Str) -> List<Text> {
+  csv.rows(rows_of(sku, name, 1, [Tier { cartons: 1, price: 1 }]), ',')[0].first_items(2)
+}
+
+test "a SKU or a name that reads as a date is marked, and others are left as they are" (
+  month: Month,
+  number: DayOrYear,
+  is_upper: Bool,
+) {
+  short = month.name.first_bytes(each(3, 4, 9))
+  word = if is_upper { short.upper_ascii() } else { Text(short) }
+  gap = each("", "-", " ", "/")
+  date = each("{word}{gap}{number}", "{number}{gap}{word}", "1{gap}{word}{gap}{number}")
+  code = "CB-{date}"
+  expect written(date, code) == ["'{date}", code]
+  expect written(code, date) == [code, "'{date}"]
+  expect written("{word}X{gap}{number}", word) == ["{word}X{gap}{number}", word]
+}
+
 test "a start may be more units than an Int holds" {
   expect rows_of("A", "", 2, [Tier { cartons: 1 << 62, price: 1 }])
     == "A,,2,4611686018427387904,9223372036854775808,1.00,USD\n"
