@@ -46,6 +46,7 @@
 - Prices are written with 0, 2, 3 or 4 places, whichever the buyer's steps and endings need.
 - Costs, rates and measurements may have 9 places and reach about 9.2 billion. Prices may have 4
   and reach 100 trillion. Anything beyond that is refused, and never rounded.
-- A SKU or a name that a spreadsheet would run as a formula or change, such as 007, gets a leading '.
+- A SKU or a name that a spreadsheet would run as a formula, or change as it would 007 or DEC-10, gets
+  a leading '. Only English months are known, and a time such as 1 PM isn't marked.
 - `-o` begins the file with a byte-order mark, refuses to replace an input, and still saves when
   some products were left out. Standard output has no mark.

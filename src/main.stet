@@ -49,7 +49,7 @@ fn offer_for(listing: Listing, buyer: Buyer) -> Offer {
 fn write_quote(edit input: io.Reader, buyer: Buyer, add: fn([u8]) fails io.Error) -> Int {
   // After the header, all that's printed is the offer for the product that was just read.
   claim before print(text, _) {
-    last Sheet.header returned text
+    text == sheet.header
       or (last next_listing returned some(listing)
         and last offer_for(listing, _) returned offer
         and last Sheet.rows(page, offer) returned text
@@ -77,9 +77,9 @@ fn write_quote(edit input: io.Reader, buyer: Buyer, add: fn([u8]) fails io.Error
     last next_listing returned none and result == tell_left_out.calls.size
   }
 
-  var reader = price_list.Reader.new(), page = Sheet.new(buyer.currency, buyer.terms.bands)
-  var left_out = 0
-  print(page.header(), add)
+  page = Sheet.new(buyer.currency, buyer.terms.bands)
+  var reader = price_list.Reader.new(), left_out = 0
+  print(sheet.header, add)
   while next_listing(edit input, edit reader) is some(listing) {
     offer = offer_for(listing, buyer) catch refusal {
       tell_left_out(listing, refusal)

@@ -9,26 +9,15 @@ import ./tiers { Tier }
 pub data Offer { sku: Text, name: Text, carton_units: Count, tiers: List<Tier> }
 
 // `places` is how many decimal places every price is written with.
-pub type Sheet { pub readonly currency: Text, places: Int, writer: csv.Writer }
-  claim is_for_buyer(@writer) and @writer.pending_text() == ""
-
-spec fn is_for_buyer(writer: csv.Writer) -> Bool {
-  writer.escapes_formulas() and writer.separator_byte() == ','
-}
+pub type Sheet { pub readonly currency: Text, places: Int }
 
 pub fn Sheet.new(currency: Str, bands: Bands) -> Sheet {
   claim result.currency == currency
 
-  writer = csv.Writer.for_people(',', [:words, :words], line_ending: :lf)
-  Sheet { currency, places: places_for(bands), writer }
+  Sheet { currency, places: places_for(bands) }
 }
 
-pub fn Sheet.header(edit self) -> Text {
-  @writer.write_row([
-    "sku", "name", "carton_units", "from_cartons", "from_units", "unit_price", "currency",
-  ])
-  @writer.take_text()
-}
+pub const header = "sku,name,carton_units,from_cartons,from_units,unit_price,currency\n"
 
 // Says whether `text` is CSV with a row for each of the offer's tiers, and nothing else.
 pub spec fn Sheet.shows(self, text: [u8], offer: Offer) -> Bool {
@@ -54,22 +43,36 @@ spec fn Sheet.shows_tier(self, cells: [List<u8>], offer: Offer, tier: Tier) -> B
 // That is, apart from any ' that stops a spreadsheet from running the cell or changing it.
 spec fn reads_as(cell: [u8], text: Str) -> Bool { csv.reads_back_as(cell, text, true) }
 
-pub fn Sheet.rows(edit self, offer: Offer) -> Text {
+pub fn Sheet.rows(self, offer: Offer) -> Text {
   claim @shows(result, offer)
-  claim @currency == old @currency and @places == old @places
 
+  formats = [format_for(offer.sku), format_for(offer.name)]
+  var writer = csv.Writer.for_people(',', formats, line_ending: :lf)
   rows = offer.tiers.map(tier => cells_for(offer, tier, @currency, @places))
   for at, row in rows {
-    invariant is_for_buyer(@writer)
-    invariant csv.is_written_table(@writer.pending_text(), rows[..at], ',', true)
+    invariant writer.escapes_formulas() and writer.separator_byte() == ','
+    invariant csv.is_written_table(writer.pending_text(), rows[..at], ',', true)
 
-    spec before = @writer.pending_text()
-    @writer.write_row(row)
-    proof csv.written_table_grows(@writer.pending_text(), before, rows, at, @writer)
+    spec before = writer.pending_text()
+    writer.write_row(row)
+    proof csv.written_table_grows(writer.pending_text(), before, rows, at, writer)
   }
 
-  proof csv.written_table_reads_back(@writer.pending_text(), rows, ',', true)
-  @writer.take_text()
+  proof csv.written_table_reads_back(writer.pending_text(), rows, ',', true)
+  writer.take_text()
+}
+
+const months = [
+  "january", "february", "march", "april", "may", "june",
+  "july", "august", "september", "october", "november", "december",
+]
+
+const around_a_month = ascii_set("0123456789 -/.,")
+
+// :words doesn't mark a date such as DEC-10, and :codes marks any cell with a digit, even CB-100.
+fn format_for(cell: Str) -> csv.ColumnFormat {
+  word = cell.trim_chars(around_a_month).lower_ascii()
+  if word.size >= 3 and months.any(month => month.starts_with(word)) { :codes } else { :words }
 }
 
 fn cells_for(offer: Offer, tier: Tier, currency: Str, places: Int) -> List<Text> {

@@ -3,8 +3,7 @@ import ./rounding { Band }
 const cents: Bands = [Band { step: 0.01 }]
 
 fn rows_of(sku: Str, name: Str, carton_units: Count, tiers: List<Tier>) -> Text {
-  var sheet = Sheet.new("USD", cents)
-  sheet.rows(Offer { sku, name, carton_units, tiers })
+  Sheet.new("USD", cents).rows(Offer { sku, name, carton_units, tiers })
 }
 
 test "each tier has a row, with its start in cartons and in units" {
