@@ -2,6 +2,18 @@
 
 ## Open questions about the spec
 
+- **Should any cell with both a line break and a comma get a warning?** Rows that stray quotation
+  marks have joined are missed if they also lack cells. The name `"Lamp,10,¥41,note⏎B,b"` reaches the
+  buyer, cost and all, and the note `"note⏎B,b,10,44"` loses B, both with exit code 0. A warning
+  would cover those, but many real notes would get it too.
+- **Should a remark in the `sku` column stop the run?** It's taken for a product, and is left out
+  and named, along with any rows below it that have no SKU. If those belong to the product above,
+  that's quoted without them, which is below cost if they're dearer. Stopping would also refuse a
+  list that has section titles there.
+- **Should every row have to give its SKU?** Blanks are allowed, for merged cells. So a product
+  whose SKU was forgotten joins the one above if its quantities differ and its other details don't.
+- **Should a list have to end with a line break?** It needn't, as CSV allows. So if a file is cut off
+  in a cost in its last column, 152 may be read as 15, with no warning.
 - **What if a note has a whole row of the list on one of its lines?** That's byte for byte what two
   stray quotation marks make, so the run stops, and says to put the note on one line.
 - **Is margin a share of the price, or a markup on cost?** It's taken as a share of the price, so
@@ -49,4 +61,5 @@
 - A SKU or a name that a spreadsheet would run as a formula, or change as it would 007 or DEC-10, gets
   a leading '. Only English months are known, and a time such as 1 PM isn't marked.
 - `-o` begins the file with a byte-order mark, refuses to replace an input, and still saves when
-  some products were left out. Standard output has no mark.
+  some products were left out. It can't tell which file a pipe's input came from. Standard output
+  has no mark.

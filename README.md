@@ -42,7 +42,8 @@ Columns may be in any order and case, and any that aren't named here are ignored
 | `carton_units`, `carton_kg`, `carton_length_cm`, `carton_width_cm`, `carton_height_cm` | The factory's carton, with its gross weight and outside size. Not needed if the buyer's file gives one. |
 
 Keep a product's rows together, with its details on the first. Later rows may repeat them or leave
-them blank, even the `sku`. Write plain numbers, without ¥ or commas.
+them blank, even the `sku`. Write plain numbers, without ¥ or commas. Have just one header row,
+and keep remarks out of the `sku` column.
 
 A name or a note may have several lines. If those look like rows of the list, as they do between two
 stray quotation marks, the run stops or warns, and gives the line.
@@ -81,8 +82,10 @@ the buyer's file:
 - Each cell is taken from under its own heading. Every row that isn't blank in those columns joins
   the product above or begins a new one, or else the run stops.
 - Each of a product's rows gives one break, and there are no other breaks.
-- A product's rows are accepted exactly when they have a SKU, agree on its details, have good numbers
-  and repeat no quantity. They need a whole carton too, unless the buyer has one.
+- A product's rows are accepted exactly when they have a SKU, agree on its name, minimum order and
+  carton, have good numbers and repeat no quantity. The carton has to be complete too, unless the
+  buyer has one.
+- Each carton in the buyer's file is kept under its SKU, without the spaces around that.
 
 **Writing.**
 
@@ -101,16 +104,18 @@ a crash.
 - That rows joined by two stray quotation marks stop the run, or at least get a warning, and that
   real notes of several lines are accepted. This is a judgment from what a cell holds. It can miss
   a joined row that also lacks some cells, or one with further stray marks.
+- That a second header row stops the run.
 - That in a damaged or badly filled list, each product is quoted from all of its rows or named, or
   else the run stops or warns at that line. Whole runs are compared with a plain reading of each
   line, on generated lists and on five kinds of slip at every byte of the example.
 - That a well-filled product gets a price at all, that later tiers start as early as they can, and
-  that prices are no higher than they should be. These are compared with two separate models, one of
-  them on lists of 10,000 products.
-- The header row, the number of places in a price, that no product is written twice, and that the
-  quote holds nothing besides the header and those rows.
+  that each price is the customary one nearest to `margin_percent`. Only the minimum margin is
+  proved. These are compared with two separate models, one of them on lists of 10,000 products.
+- The header row, the number of places in a price, which cells get a ', that no product is written
+  twice, and that the quote holds nothing besides the header and those rows.
 - The words of messages and warnings, which failures exit with 1 or 2, and that `-o` leaves the old
   file or the whole new one.
 
 Nothing can catch a mistake that leaves a good row, such as a wrong cost, or a note that was typed in
-the `name` column.
+the `name` column. The proofs also take the `sku` column at its word, so a forgotten SKU or a remark
+there can put rows under the wrong product. NOTES.md lists these gaps.
