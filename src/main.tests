@@ -319,7 +319,7 @@ test "in a badly filled or damaged list, each product is quoted whole or reporte
   })
 }
 
-test "wherever a list has a second header, the quote is the same or the run stops" (
+test "wherever a list has a second header, the run stops there and prints no wrong row" (
   swaps: [(Column, Column); 3],
   has_mark: Bool,
   is_upper: Bool,
@@ -329,12 +329,9 @@ test "wherever a list has a second header, the quote is the same or the run stop
     for line in 1..=8 {
       outcome =
         run_command("buyer.json", input: with_second_header(line, swaps, has_mark, is_upper))
-      if outcome.exit_code == 2 {
-        expect whole.stdout.starts_with(outcome.stdout)
-        expect outcome.stderr.contains("line {line + 1}: ")
-      } else {
-        expect outcome.stdout == whole.stdout
-      }
+      expect outcome.exit_code == 2
+      expect whole.stdout.starts_with(outcome.stdout)
+      expect outcome.stderr.contains("line {line + 1}: this is a second header")
     }
   })
 }
