@@ -29,12 +29,19 @@ const plain_buyer = `
      "B": {"units": 10, "kg": 1, "length_cm": 1, "width_cm": 1, "height_cm": 1}}}
   `
 
+// This buyer pays 0.25 a unit in freight for a carton of 10,5,40,30,20.
+const dollar_buyer = `
+  {"currency": "USD", "currency_in_yuan": 7, "margin_percent": 20,
+   "freight_per_kg": 0.5, "freight_per_cbm": 100}
+  `
+
 const list_header = "sku,name,moq,from_units,cost_cny\n"
 const quote_header = "sku,name,carton_units,from_cartons,from_units,unit_price,currency\n"
 
 fn with_tool(scene: fn()) {
   scenarios.run(main, autostart: false, files: [("plain.json", plain_buyer)], () => {
     scenarios.write_file("buyer.json", example_buyer)
+    scenarios.write_file("dollar.json", dollar_buyer)
     scenarios.write_file("factory.csv", example_list)
     scene()
   })
@@ -140,6 +147,60 @@ test "a product whose SKU was forgotten doesn't lend its cost to the one above" 
       stderr: """
         export-quote: line 3: carton_units differs from line 2, so "PB-310" is left out
         export-quote: the quote lacks 1 product
+
+        """,
+    }
+  })
+}
+
+const lamp_row = "A,Lamp,,100,42,10,5,40,30,20,\n"
+const cable_row = "B,Cable,,100,7,10,5,40,30,20,\n"
+
+test "a remark above a row with no SKU stops the run, and nothing is saved" with scenarios {
+  remark = "by air from here,,,,,,,,,,\n"
+  (line, rows) = each(
+    (3, "{lamp_row}{remark},,,1000,70,,,,,,\n{cable_row}"),
+    (
+      4,
+      "{lamp_row},,,500,40,,,,,,\nRemark,new mould from here,,,,,,,,,\n,,,,,,,,,,ask Chen\n,,,1000,35,,,,,,\n",
+    ),
+    (3, "{lamp_row}{remark}{remark},,,1000,70,,,,,,\n"),
+    (2, "{remark},,,1000,70,,,,,,\n{lamp_row}"),
+  )
+  with_tool(() => {
+    expect run_command("dollar.json -o q.csv", input: full_header + rows) == CommandResult {
+      exit_code: 2,
+      stderr: "export-quote: line {line}: this looks like a remark, so we can't tell whose row is below it. Remove the remark, or give the row below its SKU. The quote wasn't saved\n",
+    }
+
+    expect scenarios.read_file("q.csv") is none
+  })
+}
+
+test "a title above a SKU, or at the end of the list, is left out and named" with scenarios {
+  rows = """
+    Lamps,,,,,,,,,,
+    A,Lamp,,100,42,10,5,40,30,20,
+    ,,,1000,35,,,,,,
+    Cables,,,,,,,,,,
+    B,Cable,,100,7,10,5,40,30,20,
+    Valid for 30 days,,,,,,,,,,
+
+    """
+  with_tool(() => {
+    expect run_command("dollar.json", input: full_header + rows) == CommandResult {
+      exit_code: 1,
+      stdout: quote_header + """
+        A,Lamp,10,10,100,7.82,USD
+        A,Lamp,10,100,1000,6.57,USD
+        B,Cable,10,10,100,1.57,USD
+
+        """,
+      stderr: """
+        export-quote: line 2: from_units is blank, so "Lamps" is left out
+        export-quote: line 5: from_units is blank, so "Cables" is left out
+        export-quote: line 7: from_units is blank, so "Valid for 30 days" is left out
+        export-quote: the quote lacks 3 products
 
         """,
     }
