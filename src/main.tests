@@ -1,7 +1,9 @@
 // These tests run the real main on a simulated machine.
 import server/scenarios { CommandResult, run_command }
 import ./list_model { cell_break, check_run }
-import ./sloppy_lists { Column, Damage, Mistake, sloppy_list, with_second_header }
+import ./sloppy_lists {
+  Column, Damage, Insertion, Mistake, sloppy_list, with_remarks, with_second_header,
+}
 import ./stray_quotes
 
 const example_buyer: [u8] = embed "../examples/buyer.json"
@@ -394,5 +396,15 @@ test "wherever a list has a second header, the run stops there and prints no wro
       expect whole.stdout.starts_with(outcome.stdout)
       expect outcome.stderr.contains("line {line + 1}: this is a second header")
     }
+  })
+}
+
+test "wherever a list has remarks, they change nothing in the quote, or else the run stops" (
+  insertions: [Insertion?; 4],
+) with scenarios {
+  with_tool(() => {
+    whole = run_checked(with_remarks([]))
+    outcome = run_checked(with_remarks(insertions.filter_map(it => it)))
+    expect outcome.stdout == whole.stdout or outcome.exit_code == 2
   })
 }

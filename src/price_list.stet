@@ -24,7 +24,18 @@ pub type Row { pub readonly line: Int, cells: List<Text> } where cells.size == C
 pub fn Row.cell(self, column: Column) -> Str { @cells[Int(column)] }
 
 // One product's rows, as they were written.
-pub data Listing { rows: List<Row> } where rows.size > 0
+pub type Listing { pub readonly rows: List<Row> } where rows.size > 0
+  // Remarks alone never take a row that has no SKU, since that may belong to the product above.
+  claim every at in 1..@rows.size {
+    if @rows[at].cell(:sku) == "" { not are_remarks(@rows[..at]) }
+  }
+
+// Says whether each row has something in the `sku` column, but no quantity and no cost.
+spec fn are_remarks(rows: [Row]) -> Bool {
+  every row in rows {
+    row.cell(:sku) != "" and row.cell(:from_units) == "" and row.cell(:cost_cny) == ""
+  }
+}
 
 pub fn Listing.sku(self) -> Str { @rows[0].cell(:sku) }
 

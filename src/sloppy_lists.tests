@@ -93,6 +93,32 @@ pub fn with_second_header(
   "{good_rows[..line].join("\n")}\n{mark}{rest.join("\n")}\n"
 }
 
+// None of these has a quantity or a cost. The last two are skipped.
+table Remark | row: Str {
+  bare       | "by air from here,,,,,,,,,,"
+  spaced     | " 空运 ,,, ,\u{3000},,,,,,"
+  worded     | "Remark,new mould from here,,,,,,,,,SECRET"
+  detailed   | "New carton,,500,,,24,9,45,35,30,"
+  note       | ",,,,,,,,,,ask Chen"
+  empty_line | ""
+}
+
+// `count` copies of a remark, which go below `line`. A merged cell may be exported on each row.
+pub data Insertion { line: Line, remark: Remark, count: Copies }
+type Copies = Int where 1 <= it <= 2
+
+pub fn with_remarks(insertions: [Insertion]) -> Text {
+  var list = ""
+  for line, row in good_rows {
+    list.add("{row}\n")
+    for insertion in insertions {
+      if insertion.line == line { list.add("{insertion.remark.row}\n".repeat(insertion.count)) }
+    }
+  }
+
+  list
+}
+
 fn slips_in(damage: Damage) -> List<Slip> {
   match damage {
     :undamaged => []
