@@ -6,10 +6,6 @@
   marks have joined are missed if they also lack cells. The name `"Lamp,10,¥41,note⏎B,b"` reaches the
   buyer, cost and all, and the note `"note⏎B,b,10,44"` loses B, both with exit code 0. A warning
   would cover those, but many real notes would get it too.
-- **Should a remark in the `sku` column stop the run?** It's taken for a product, and is left out
-  and named, along with any rows below it that have no SKU. If those belong to the product above,
-  that's quoted without them, which is below cost if they're dearer. Stopping would also refuse a
-  list that has section titles there.
 - **Should every row have to give its SKU?** Blanks are allowed, for merged cells. So a product
   whose SKU was forgotten joins the one above if its quantities differ and its other details don't.
 - **Should a list have to end with a line break?** It needn't, as CSV allows. So if a file is cut off
@@ -35,6 +31,8 @@
 4. Every price has one of the buyer's customary endings.
 5. The buyer never sees our costs, margins or notes.
 6. No product is left out, or priced from a row that couldn't be read, without our being told.
+7. A remark or a title with no quantity and no cost never gets a product quoted without some of its
+   rows, unless the run stops.
 
 ## Other rules
 
@@ -50,6 +48,8 @@
   figures, which are numbers or blanks set off by commas alone, as in `,100,41`. Either sign is
   enough in a column that we read, and a note needs both. A note with just the commas, or with just
   three or more figures, is accepted with a warning.
+- A remark that's repeated on the rows below it counts as one, so a row with no SKU after those
+  stops the run too, with the first one's line. The product above a remark has been printed by then.
 - SKUs are compared exactly, apart from the spaces around them. A carton in the buyer's file that
   matches no SKU gets a warning, and a file with two cartons for one SKU is refused.
 - A row that's blank in all of the known columns is skipped.

@@ -42,8 +42,12 @@ Columns may be in any order and case, and any that aren't named here are ignored
 | `carton_units`, `carton_kg`, `carton_length_cm`, `carton_width_cm`, `carton_height_cm` | The factory's carton, with its gross weight and outside size. Not needed if the buyer's file gives one. |
 
 Keep a product's rows together, with its details on the first. Later rows may repeat them or leave
-them blank, even the `sku`. Write plain numbers, without ¥ or commas. Have just one header row,
-and keep remarks out of the `sku` column.
+them blank, even the `sku`. Write plain numbers, without ¥ or commas. Have just one header row.
+
+Keep remarks and titles out of the `sku` column. A row with a new SKU, and with `from_units` and
+`cost_cny` both blank, is taken for one. If the next row that isn't blank has no SKU, the list can't
+say whose that is, so the run stops and gives the remark's line. Otherwise the remark is left out
+and named, with exit code 1.
 
 A name or a note may have several lines. If those look like rows of the list, as they do between two
 stray quotation marks, the run stops or warns, and gives the line.
@@ -81,6 +85,7 @@ the buyer's file:
 
 - Each cell is taken from under its own heading. Every row that isn't blank in those columns joins
   the product above or begins a new one, or else the run stops.
+- A remark in the `sku` column with no quantity and no cost never takes a row that has no SKU.
 - Each of a product's rows gives one break, and there are no other breaks.
 - A product's rows are accepted exactly when they have a SKU, agree on its name, minimum order and
   carton, have good numbers and repeat no quantity. The carton has to be complete too, unless the
@@ -104,7 +109,7 @@ a crash.
 - That rows joined by two stray quotation marks stop the run, or at least get a warning, and that
   real notes of several lines are accepted. This is a judgment from what a cell holds. It can miss
   a joined row that also lacks some cells, or one with further stray marks.
-- That a second header row stops the run.
+- That a second header row stops the run, and that a title above a row with a SKU doesn't.
 - That in a damaged or badly filled list, each product is quoted from all of its rows or named, or
   else the run stops or warns at that line. Whole runs are compared with a plain reading of each
   line, on generated lists and on five kinds of slip at every byte of the example.
@@ -117,5 +122,5 @@ a crash.
   file or the whole new one.
 
 Nothing can catch a mistake that leaves a good row, such as a wrong cost, or a note that was typed in
-the `name` column. The proofs also take the `sku` column at its word, so a forgotten SKU or a remark
-there can put rows under the wrong product. NOTES.md lists these gaps.
+the `name` column. The proofs also take the `sku` column at its word, so a forgotten SKU, or a remark
+there that has a quantity or a cost beside it, can put rows under the wrong product.

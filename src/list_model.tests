@@ -17,7 +17,7 @@ const carton_columns = [
   "carton_units", "carton_kg", "carton_length_cm", "carton_width_cm", "carton_height_cm",
 ]
 
-data Row { cells: Map<Text, Text> }
+data Row { line: Int, cells: Map<Text, Text> }
 
 fn Row.get(self, column: Str) -> Text { @cells.get(column) else "" }
 
@@ -30,10 +30,15 @@ fn cells_of(line: [u8]) -> List<Text>? {
   cells.map(cell => Text(unicode.trim(cell.replace(cell_break, "\n"))))
 }
 
+fn is_only_a_remark(rows: [Row]) -> Bool {
+  rows[0].get("sku") != "" and rows.all(row => row.get("from_units") + row.get("cost_cny") == "")
+}
+
 fn read_list(list: [u8]) -> Reading {
   var names = List<Text>(), products = List<List<Row>>(), next_line = 1
   for line in list.replace("\r\n", "\n").split('\n') {
-    broken = Reading { products, broken_line: next_line }
+    start = next_line
+    broken = Reading { products, broken_line: start }
     next_line += 1 + line.utf8_lossy().count(cell_break)
     if line.is_empty() { continue }
 
@@ -46,13 +51,17 @@ fn read_list(list: [u8]) -> Reading {
     }
 
     if cells.size != names.size { return broken }
-    var row = Row { cells: Map() }
+    var row = Row { line: start, cells: Map() }
     for at, name in names {
       if required.has(name) or carton_columns.has(name) { row.cells[name] = cells[at] }
     }
 
     sku = row.get("sku")
     if row.cells.all((_, cell) => cell.is_empty()) { continue }
+    if sku.is_empty() and products.last() is some(above) and is_only_a_remark(above) {
+      return Reading { products, broken_line: above[0].line }
+    }
+
     if edit products.last() is some(rows) and (sku.is_empty() or sku == rows[0].get("sku")) {
       rows.push(row)
     } else if products.any(rows => rows[0].get("sku") == sku) {

@@ -23,6 +23,11 @@ pub type Row { pub readonly line: Int, cells: List<Text> } where cells.size == C
 
 pub fn Row.cell(self, column: Column) -> Str { @cells[Int(column)] }
 
+// A remark or a title in the `sku` column has no quantity and no cost.
+fn Row.is_remark(self) -> Bool {
+  not @cell(:sku).is_empty() and @cell(:from_units).is_empty() and @cell(:cost_cny).is_empty()
+}
+
 // One product's rows, as they were written.
 pub type Listing { pub readonly rows: List<Row> } where rows.size > 0
   // Remarks alone never take a row that has no SKU, since that may belong to the product above.
@@ -175,6 +180,14 @@ fn Reader.add_row(edit self, take row: Row) -> Listing? {
   // A spreadsheet exports merged cells as blanks, so a row with no SKU continues the product above.
   sku = row.cell(:sku)
   if edit @current is some(listing) and (sku.is_empty() or sku == listing.sku()) {
+    // Searching from the end passes over each row at most once, however long the product is.
+    if sku.is_empty() and listing.rows.find_last_where(above => not above.is_remark()) is none {
+      fail Unreadable {
+        line: listing.rows[0].line,
+        reason: "this looks like a remark, so we can't tell whose row is below it. Remove the remark, or give the row below its SKU",
+      }
+    }
+
     listing.rows.push(row)
     return none
   }

@@ -26,6 +26,14 @@ test "a product's rows repeat its SKU or leave it blank" {
   expect outline(heading) == []
 }
 
+test "only a new SKU with neither a quantity nor a cost is taken for a remark" {
+  expect refusal(heading + "A,a,1,1,9\nB,b,1,,\n,,,5,8").starts_with("3: this looks like a remark")
+  expect outline(heading + "A,a,1,1,9\nB,b,1,{each("1,", ",9")}\n,,,5,8") == ["A [2]", "B [3, 4]"]
+  expect outline(heading + "A,a,1,1,9\n{each("A", "")},by air,,,\n,,,5,8") == ["A [2, 3, 4]"]
+  expect outline(heading + "B,b,1,,\nB,,,1,9\n,,,5,8") == ["B [2, 3, 4]"]
+  expect outline(heading + ",Lamps,,,\n,,,5,8") == [" [2, 3]"]
+}
+
 test "a product is handed over as soon as the next begins" {
   var reader = Reader.new()
   expect reader.add_line(heading) is none
