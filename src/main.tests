@@ -121,6 +121,57 @@ test "a note that may hide a row is accepted with a warning" with scenarios {
   })
 }
 
+fn cell_warning(line: Int) -> Text {
+  "export-quote: line {line}: warning: a cell in this row has a line break and a comma. Check that it doesn't hold other rows before you send the quote\n"
+}
+
+const lamp_row = "A,Lamp,,100,42,10,5,40,30,20,\n"
+const lamp_quote = "A,Lamp,10,10,100,7.82,USD\n"
+const cable_row = "B,Cable,,100,7,10,5,40,30,20,\n"
+const cable_quote = "B,Cable,10,10,100,1.57,USD\n"
+const plug_row = "C,Plug,,100,14,10,5,40,30,20,\n"
+const plug_quote = "C,Plug,10,10,100,2.82,USD\n"
+
+test "a short row that's lost in a note gets a warning" with scenarios {
+  rows = "A,Lamp,,100,42,10,5,40,30,20,\"ask Chen\nB,Cable,7 a metre\"\n{plug_row}"
+  with_tool(() => {
+    expect run_command("dollar.json", input: full_header + rows)
+      == CommandResult { stdout: quote_header + lamp_quote + plug_quote, stderr: cell_warning(2) }
+  })
+}
+
+test "a cost that's joined to a name gets a warning, and the name is saved as it is"
+    with scenarios {
+  rows = "{plug_row}A,\"Lamp,cost ¥41\nB,Cable 12\",,100,7,10,5,40,30,20,\n"
+  with_tool(() => {
+    expect run_command("dollar.json -o q.csv", input: full_header + rows)
+      == CommandResult { stderr: cell_warning(3) }
+    expect scenarios.read_file("q.csv") is some(saved) and saved.contains("cost ¥41\nB,Cable 12")
+  })
+}
+
+test "a skipped row gets the warning too, but a line break alone gets none" with scenarios {
+  rows = """
+    A,Lamp,,100,42,10,5,40,30,20,"ask Chen
+    by May"
+    ,,,,,,,,,,"deposit first,
+    then the rest"
+    B,Cable,,100,7,10,5,40,30,20,
+
+    """
+  with_tool(() => {
+    expect run_command("dollar.json", input: full_header + rows)
+      == CommandResult { stdout: quote_header + lamp_quote + cable_quote, stderr: cell_warning(4) }
+  })
+}
+
+test "a list needn't end with a line break" with scenarios {
+  with_tool(() => {
+    expect run_command("dollar.json", input: full_header + lamp_row + cable_row.trim_end())
+      == CommandResult { stdout: quote_header + lamp_quote + cable_quote }
+  })
+}
+
 test "a product with a bad row is left out whole, and the rest are quoted" with scenarios {
   with_tool(() => {
     expect run_command("plain.json", input: list_header + "A,a,,10,5\n,,,50,\nC,c,,1,1\nB,b,,10,6")
@@ -154,9 +205,6 @@ test "a product whose SKU was forgotten doesn't lend its cost to the one above" 
     }
   })
 }
-
-const lamp_row = "A,Lamp,,100,42,10,5,40,30,20,\n"
-const cable_row = "B,Cable,,100,7,10,5,40,30,20,\n"
 
 test "a remark above a row with no SKU stops the run, and nothing is saved" with scenarios {
   remark = "by air from here,,,,,,,,,,\n"
