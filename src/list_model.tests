@@ -21,13 +21,19 @@ data Row { line: Int, cells: Map<Text, Text> }
 
 fn Row.get(self, column: Str) -> Text { @cells.get(column) else "" }
 
-// Each product's rows, as far as the line at which a run has to stop, if there is one.
-data Reading { products: List<List<Row>>, broken_line: Int? = none }
+// Each product's rows, as far as the line at which a run has to stop, if there is one. If that line
+// isn't CSV by itself, it may begin a cell of several lines, for which a warning will do.
+data Reading {
+  products: List<List<Row>>,
+  warned_lines: List<Int> = [],
+  broken_line: Int? = none,
+  may_be_joined: Bool = false,
+}
 
 fn cells_of(line: [u8]) -> List<Text>? {
   text = try line.utf8()
   [cells] = (csv.rows(text, ',') catch _ { return none }) else return none
-  cells.map(cell => Text(unicode.trim(cell.replace(cell_break, "\n"))))
+  cells.map(cell => cell.replace(cell_break, "\n"))
 }
 
 fn is_only_a_remark(rows: [Row]) -> Bool {
@@ -36,13 +42,19 @@ fn is_only_a_remark(rows: [Row]) -> Bool {
 
 fn read_list(list: [u8]) -> Reading {
   var names = List<Text>(), products = List<List<Row>>(), next_line = 1
+  var warned_lines = List<Int>()
   for line in list.replace("\r\n", "\n").split('\n') {
     start = next_line
     broken = Reading { products, broken_line: start }
     next_line += 1 + line.utf8_lossy().count(cell_break)
     if line.is_empty() { continue }
 
-    cells = cells_of(line) else return broken
+    written = cells_of(line) else return Reading { ..broken, may_be_joined: true }
+    if written.any(cell => cell.contains(",") and cell.replace("\r", "\n").contains("\n")) {
+      warned_lines.push(start)
+    }
+
+    cells = written.map(cell => Text(unicode.trim(cell)))
     if names.is_empty() {
       names = cells.map(cell => cell.lower_ascii())
       if required.any(column => names.count(name => name == column) != 1) { return broken }
@@ -71,7 +83,7 @@ fn read_list(list: [u8]) -> Reading {
     }
   }
 
-  Reading { products, broken_line: if names.is_empty() { 1 } else { none } }
+  Reading { products, warned_lines, broken_line: if names.is_empty() { 1 } else { none } }
 }
 
 fn count_of(cell: Str) -> Count? {
@@ -134,6 +146,15 @@ fn printed_rows(stdout: Str) -> List<List<Text>> {
   })
 }
 
+// The lines that were said to begin a row with a cell that may hold others.
+fn warned_lines_in(stderr: Str) -> List<Int> {
+  stderr.lines().filter_map(message => {
+    (start, rest) = message.cut_text(": warning: a cell in this row has a line break and a comma")
+    _ = try rest
+    start.trim_prefix("export-quote: line ").to_int()
+  })
+}
+
 // Each product is either quoted from all of its rows, or named on standard error. If a line is
 // broken, that only goes for the products that are known to have ended before it.
 pub fn check_run(list: [u8], buyer: Buyer, outcome: CommandResult) {
@@ -159,9 +180,10 @@ pub fn check_run(list: [u8], buyer: Buyer, outcome: CommandResult) {
     none => {
       expect outcome.exit_code == min(left_out, 1)
       expect outcome.stderr.count(" is left out\n") == left_out
+      expect warned_lines_in(outcome.stderr) == reading.warned_lines
       expect printed == expected
     }
-    some(line) if outcome.stderr.contains("line {line}: warning: a note of several lines") =>
+    some(line) if reading.may_be_joined and warned_lines_in(outcome.stderr).has(line) =>
       expect printed.first_items(expected.size) == expected
     some(_) => {
       expect outcome.exit_code == 2

@@ -2,7 +2,7 @@
 import server/scenarios { CommandResult, run_command }
 import ./list_model { cell_break, check_run }
 import ./sloppy_lists {
-  Column, Damage, Insertion, Mistake, sloppy_list, with_remarks, with_second_header,
+  Column, Damage, Insertion, Mistake, Quoted, sloppy_list, with_remarks, with_second_header,
 }
 import ./stray_quotes
 
@@ -425,6 +425,20 @@ test "in a badly filled or damaged list, each product is quoted whole or reporte
         list = sloppy_list(mistakes.filter_map(it => it), turn, each_damage, line_ending)
         outcome = run_checked(list)
         expect not outcome.stdout.contains("SECRET") or each_damage.moves_a_comma()
+      }
+    }
+  })
+}
+
+test "a row gets one warning just if a cell has a line break and a comma, wherever that is"
+    with scenarios {
+  cell = each(Quoted.all)
+  with_tool(() => {
+    // These are the header, a product's first and later rows, a skipped row and the last one.
+    for line in [0, 1, 2, 3, 8] {
+      for column in 0..=10 {
+        mistakes: List<Mistake> = [:only_a_note(3), :quoted(line, column, cell)]
+        _ = run_checked(sloppy_list(mistakes, 0, :undamaged, "\n"))
       }
     }
   })

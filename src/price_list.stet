@@ -105,6 +105,10 @@ spec fn Reader.has_taken_record(self, before: Reader, finished: Listing?) -> Boo
   }
 }
 
+spec fn has_doubtful_cell(cells: [Text]) -> Bool {
+  any cell in cells { stray_quotes.may_hold_rows(cell) }
+}
+
 // Takes a line with its ending. If that begins a new product, it returns the one before.
 pub fn Reader.add_line(edit self, line: [u8]) -> Listing? {
   claim if succeeds {
@@ -112,6 +116,16 @@ pub fn Reader.add_line(edit self, line: [u8]) -> Listing? {
       or (csv.LineReader.add_line returned :need_input
         and result is none
         and @current == old @current)
+  }
+
+  // Every record with a cell that may hold other rows is marked with its first line, and no other
+  // is.
+  claim if succeeds {
+    if csv.LineReader.add_line returned :row and has_doubtful_cell(@records.row) {
+      @doubtful_line == @records.line
+    } else {
+      @doubtful_line == old @doubtful_line
+    }
   }
 
   claim if old @header is not none { @header == old @header }

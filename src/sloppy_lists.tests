@@ -19,6 +19,17 @@ const good_rows = [
 const fillings = ["", " ", "0", "-1", "7", " 500 ", "2.5", "1e2", "ask", "¥8", `"1,000"`, "A", "B"]
 const note_column = 10
 
+// What a cell in quotation marks may hold. None of these looks enough like rows to stop a run.
+pub table Quoted | text: Str {
+  both           | "red, blue{cell_break}green"
+  break_first    | "{cell_break},red"
+  break_last     | "red,{cell_break}"
+  lone_cr        | "red\rblue, green"
+  only_a_break   | "red{cell_break}blue"
+  only_a_comma   | "red, blue"
+  chinese_comma  | "红，蓝{cell_break}绿"
+}
+
 pub type Line = Int where 0 <= it <= 8
 pub type Row = Line where it >= 1
 pub type Column = Int where 0 <= it <= note_column
@@ -27,6 +38,7 @@ pub type Filling = Int where 0 <= it < fillings.size
 // After these, the list is still valid CSV with a row on each line.
 pub type Mistake =
   | fill(Row, Column, Filling)
+  | quoted(Line, Column, Quoted)
   | long_note(Row)
   | only_a_note(Row)
   | swap(Row, Row)
@@ -49,6 +61,7 @@ pub fn sloppy_list(mistakes: [Mistake], turn: Column, damage: Damage, line_endin
   for mistake in mistakes {
     match mistake {
       :fill(row, column, filling) => rows[row][column] = fillings[filling]
+      :quoted(line, column, cell) => rows[line][column] = "\"{cell.text}\""
       :long_note(row) => rows[row][note_column] = note
       :only_a_note(row) => rows[row] = List.filled(note_column, Text("")) + [note]
       :swap(one, other) => rows.swap(one, other)

@@ -8,6 +8,11 @@ pub type Verdict = one_cell | doubtful | joined_rows
 
 const line_breaks = ascii_set("\r\n")
 
+// Says whether a cell has both a line break and a comma, as it must to hold other rows.
+pub spec fn may_hold_rows(cell: Str) -> Bool {
+  cell.has(',') and (cell.has('\n') or cell.has('\r'))
+}
+
 // `cell` is at `position` in a row of `width` cells. If we read its column, it may reach the buyer
 // or decide a price, so either sign is enough to refuse it.
 pub fn judge(cell: Str, position: Int, width: Int, is_read: Bool) -> Verdict {
