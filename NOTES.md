@@ -2,10 +2,6 @@
 
 ## Open questions about the spec
 
-- **Should any cell with both a line break and a comma get a warning?** Rows that stray quotation
-  marks have joined are missed if they also lack cells. The name `"Lamp,10,¥41,note⏎B,b"` reaches the
-  buyer, cost and all, and the note `"note⏎B,b,10,44"` loses B, both with exit code 0. A warning
-  would cover those, but many real notes would get it too.
 - **Should every row have to give its SKU?** Blanks are allowed, for merged cells. So a product
   whose SKU was forgotten joins the one above if its quantities differ and its other details don't.
 - **Should a list have to end with a line break?** It needn't, as CSV allows. So if a file is cut off
@@ -33,6 +29,8 @@
 6. No product is left out, or priced from a row that couldn't be read, without our being told.
 7. A remark or a title with no quantity and no cost never gets a product quoted without some of its
    rows, unless the run stops.
+8. Every cell with a line break and a comma is reported with its row's line, unless the run stops.
+   Such a cell is taken as it's written, so rules 1, 5 and 6 depend on that warning being read.
 
 ## Other rules
 
@@ -46,8 +44,9 @@
 - So does a cell of several lines that seems to be rows joined by stray quotation marks. One sign is
   that it has the commas to end one row and begin another. The other is that it has two or more
   figures, which are numbers or blanks set off by commas alone, as in `,100,41`. Either sign is
-  enough in a column that we read, and a note needs both. A note with just the commas, or with just
-  three or more figures, is accepted with a warning.
+  enough in a column that we read, and a note needs both.
+- In a cell, a lone CR counts as a line break, and so does one at either end. The Chinese comma
+  (，) doesn't count as a comma.
 - A remark that's repeated on the rows below it counts as one, so a row with no SKU after those
   stops the run too, with the first one's line. The product above a remark has been printed by then.
 - SKUs are compared exactly, apart from the spaces around them. A carton in the buyer's file that

@@ -50,7 +50,13 @@ say whose that is, so the run stops and gives the remark's line. Otherwise the r
 and named, with exit code 1.
 
 A name or a note may have several lines. If those look like rows of the list, as they do between two
-stray quotation marks, the run stops or warns, and gives the line.
+stray quotation marks, the run stops and gives the line. Short rows can't be told from a real note
+or name, so any other row that has a cell with both a line break and a comma gets one warning, with
+the line on which it begins. That goes for every column and every row, even the header, and changes
+neither the quote nor the exit code.
+
+**Such a cell is taken as it's written, so the warning has to be read.** If the cell does hold other
+rows, they're missing from the quote, and if it's a name or a SKU, the buyer sees any costs in it.
 
 ## The buyer's file
 
@@ -86,6 +92,8 @@ the buyer's file:
 - Each cell is taken from under its own heading. Every row that isn't blank in those columns joins
   the product above or begins a new one, or else the run stops.
 - A remark in the `sku` column with no quantity and no cost never takes a row that has no SKU.
+- Unless the run stops, each row that has a cell with a line break and a comma has its line passed
+  to the code that warns of it.
 - Each of a product's rows gives one break, and there are no other breaks.
 - A product's rows are accepted exactly when they have a SKU, agree on its name, minimum order and
   carton, have good numbers and repeat no quantity. The carton has to be complete too, unless the
@@ -106,9 +114,11 @@ a crash.
 
 ## What's only tested
 
-- That rows joined by two stray quotation marks stop the run, or at least get a warning, and that
-  real notes of several lines are accepted. This is a judgment from what a cell holds. It can miss
-  a joined row that also lacks some cells, or one with further stray marks.
+- That whole rows joined by two stray quotation marks stop the run, and that real notes of several
+  lines don't. This is a judgment from what a cell holds, and joined rows that it misses only get
+  the warning.
+- That a row gets that warning just once, that no other row gets it, and that lines are counted
+  rightly.
 - That a second header row stops the run, and that a title above a row with a SKU doesn't.
 - That in a damaged or badly filled list, each product is quoted from all of its rows or named, or
   else the run stops or warns at that line. Whole runs are compared with a plain reading of each

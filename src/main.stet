@@ -107,6 +107,12 @@ fn tell_left_out(listing: Listing, refusal: Refusal) {
   tell("line {refusal.line}: {refusal.reason}, so \"{listing.sku()}\" is left out")
 }
 
+fn tell_doubtful(line: Int) {
+  tell(
+    "line {line}: warning: a cell in this row has a line break and a comma. Check that it doesn't hold other rows before you send the quote"
+  )
+}
+
 fn next_listing(edit input: io.Reader, edit reader: price_list.Reader) -> Listing? {
   // No line is skipped, and no product that the reader finishes is dropped.
   claim if succeeds {
@@ -117,6 +123,13 @@ fn next_listing(edit input: io.Reader, edit reader: price_list.Reader) -> Listin
     every price_list.Reader.add_line returned finished { finished is none or finished == result }
   }
 
+  // Each row that the reader marks gets its warning.
+  claim if succeeds {
+    after price_list.Reader.add_line(state, _) returned _ {
+      if state.doubtful_line is some(start) { tell_doubtful(start) called }
+    }
+  }
+
   claim before price_list.Reader.finish(_) { last io.Reader.read_line returned none }
   claim if succeeds {
     (result is not none and last price_list.Reader.add_line returned result)
@@ -125,12 +138,7 @@ fn next_listing(edit input: io.Reader, edit reader: price_list.Reader) -> Listin
 
   while input.read_line() is some(line) {
     finished = reader.add_line(line)
-    if reader.take_doubtful_line() is some(start) {
-      tell(
-        "line {start}: warning: a note of several lines begins here. If a quotation mark is stray, those lines are rows, and the quote is wrong"
-      )
-    }
-
+    if reader.take_doubtful_line() is some(start) { tell_doubtful(start) }
     if finished is some(listing) { return listing }
   }
 

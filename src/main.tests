@@ -67,7 +67,8 @@ test "a note never changes the output, unless it's taken for rows" (text: Text) 
       :one_cell => expect outcome == CommandResult { stdout: quote }
       :doubtful => {
         expect outcome.exit_code == 0 and outcome.stdout == quote
-        expect outcome.stderr.count("warning: a note of several lines") == 3
+        lines = note.count("\n") + 1
+        expect outcome.stderr == [2, 2 + lines, 2 + 2 * lines].map(cell_warning).join("")
       }
       :joined_rows => expect outcome.exit_code == 2 and outcome.stdout == quote_header
     }
@@ -107,6 +108,7 @@ test "a real note or name may have several lines" with scenarios {
         B,b,10,1,10,6.00,CNY
 
         """,
+      stderr: cell_warning(2),
     }
   })
 }
@@ -116,7 +118,7 @@ test "a note that may hide a row is accepted with a warning" with scenarios {
   with_tool(() => {
     expect run_command("plain.json", input: input) == CommandResult {
       stdout: quote_header + "A,a,10,1,10,5.00,CNY\nB,b,10,1,10,6.00,CNY\n",
-      stderr: "export-quote: line 2: warning: a note of several lines begins here. If a quotation mark is stray, those lines are rows, and the quote is wrong\n",
+      stderr: cell_warning(2),
     }
   })
 }

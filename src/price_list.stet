@@ -55,7 +55,7 @@ pub type Reader {
   header: Header? = none,
   current: Listing? = none,
   first_lines: Map<Text, Int> = Map(),  // Where each SKU so far began.
-  doubtful_line: Int? = none,
+  pub readonly doubtful_line: Int? = none,
 }
   claim if @current is some(listing) { @first_lines.has(listing.sku()) }
 
@@ -67,7 +67,7 @@ pub fn Reader.new() -> Reader {
 
 pub fn Reader.has_seen(self, sku: Str) -> Bool { @first_lines.has(sku) }
 
-// If the line that was just added ended a row with a note that may hide other rows, this returns
+// If the line that was just added ended a row with a cell that may hide other rows, this returns
 // where that row began.
 pub fn Reader.take_doubtful_line(edit self) -> Int? {
   claim @header == old @header and @current == old @current and @first_lines == old @first_lines
@@ -177,12 +177,7 @@ fn Reader.add_record(edit self) -> Listing? {
   }
 
   row = header.read_row(@records.row, line)
-
-  // Most rows have no quotation mark, and it's quicker to see that than to look at each cell.
-  if @records.raw_lines().has('"') and header.check_quotes(@records.row, line) {
-    @doubtful_line = line
-  }
-
+  if header.check_quotes(@records.row, line) { @doubtful_line = line }
   @add_row(row)
 }
 
@@ -269,6 +264,11 @@ fn looks_like_header(cells: [Text]) -> Bool {
 
 // Fails if stray quotation marks have joined rows, and returns true if they only may have.
 fn Header.check_quotes(self, cells: [Text], line: Int) -> Bool {
+  claim if succeeds { result == has_doubtful_cell(cells) }
+
+  // Most rows have no comma in any cell, and it's quicker to see that than to judge each one.
+  if not cells.any(cell => cell.has(',')) { return false }
+
   var is_doubtful = false
   for position, cell in cells {
     match stray_quotes.judge(cell, position, @width, @positions.has(position)) {

@@ -3,7 +3,7 @@
 // same column. So all that we can go by is what the cell holds.
 import ./costing { Figure }
 
-// A doubtful cell is more likely a note than rows, so it's accepted with a warning.
+// A doubtful cell can't be told from a real note or name, so it's accepted with a warning.
 pub type Verdict = one_cell | doubtful | joined_rows
 
 const line_breaks = ascii_set("\r\n")
@@ -16,7 +16,9 @@ pub spec fn may_hold_rows(cell: Str) -> Bool {
 // `cell` is at `position` in a row of `width` cells. If we read its column, it may reach the buyer
 // or decide a price, so either sign is enough to refuse it.
 pub fn judge(cell: Str, position: Int, width: Int, is_read: Bool) -> Verdict {
-  if cell.find_in(line_breaks) is none { return :one_cell }
+  claim (result is :one_cell) == not may_hold_rows(cell)
+
+  if not cell.has(',') or cell.find_in(line_breaks) is none { return :one_cell }
 
   lines = cell.split_in(line_breaks).list()
   verdict(is_read, has_room_for_rows(lines, position, width), figure_count(lines))
@@ -24,9 +26,8 @@ pub fn judge(cell: Str, position: Int, width: Int, is_read: Bool) -> Verdict {
 
 // A row has at least two figures, a quantity and a cost. So do many notes, as in 1,000.
 table verdict(is_read: Bool, has_room: Bool, figures: Int) -> Verdict {
-  true  | false | 0..=1 => :one_cell
+  true  | false | 0..=1 => :doubtful
   true  | _     | _     => :joined_rows
-  false | false | 0..=2 => :one_cell
   false | false | _     => :doubtful
   false | true  | 0..=1 => :doubtful
   false | true  | _     => :joined_rows

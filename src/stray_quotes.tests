@@ -10,7 +10,7 @@ test judge_name {
   "Lamp,x,10,41\nB,Lamp 5"           => :joined_rows
   "Lamp,1,10,41,12,10,60"            => :one_cell  // One line can't hold two rows.
   "Lamp\n台灯\n220"                  => :one_cell
-  "Lamp, white,\nwith USB, 2 m"      => :one_cell
+  "Lamp, white,\nwith USB, 2 m"      => :doubtful
 }
 
 test judge_note {
@@ -25,14 +25,16 @@ test judge_note {
   "colors\nred,green,blue,black,white,gray" => :doubtful
   "sizes\n36, 37, 38, 39, 40, 41"           => :doubtful
   "ask\n1,000 at 3.1, 2,000 at 3, 5,000 at" => :doubtful
-  "minimum\n1,000"                          => :one_cell
-  "red, green, blue, black, white, gray, pink\nsmall, medium, large, huge, vast" => :one_cell
+  "minimum\n1,000"                          => :doubtful
+  "red, green, blue, black, white, gray, pink\nsmall, medium, large, huge, vast" => :doubtful
+  "ask Chen\nby May"                        => :one_cell
+  "ask Chen, by May"                        => :one_cell
 }
 
 test "a note in another column has room if its lines fill out two rows" {
   expect judge("note,A,a,1,10,41\nsize 5", 0, 6, false) == :joined_rows
   expect judge("a note\nof two lines,1,10,41\nB,b,size 5", 2, 6, false) == :joined_rows
-  expect judge("note,10,41\nB,b,size 5", 2, 6, false) == :one_cell
+  expect judge("note,10,41\nB,b,size 5", 2, 6, false) == :doubtful
   expect judge("note,1,10,41\nb,size 5", 2, 6, false) == :doubtful
 }
 
