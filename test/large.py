@@ -111,3 +111,16 @@ run = subprocess.run([os.environ["PROGRAM"], "buyer.json"], text=True, capture_o
                      input=f'{header}\nA,"Lamp,1,1,8,1,1,1,1,1\n{rows}B,Lamp 5",1,1,8,1,1,1,1,1\n')
 assert run.returncode == 2 and len(run.stdout.splitlines()) == 1
 assert "line 2: the cell in column 2 seems to hold other rows" in run.stderr
+
+# However many rows have a cell with a line break and a comma, each gets its one warning.
+rows = "".join(f'P-{n},"Lamp, white\n台灯",1,1,8,1,1,1,1,1\n' for n in range(100_000))
+run = subprocess.run([os.environ["PROGRAM"], "buyer.json"], encoding="utf-8", capture_output=True,
+                     input=f"{header}\n{rows}", check=True, timeout=40)
+assert [line.split(": ")[1:3] for line in run.stderr.splitlines()] == [
+    [f"line {2 + 2 * n}", "warning"] for n in range(100_000)]
+
+# Rows that look like remarks aren't searched again for each later row that has no SKU.
+rows = "B,,,,,,,,,\n" * 200_000 + "B,,,1,8,,,,,\n" + ",Lamp,,,,,,,,\n" * 200_000
+run = subprocess.run([os.environ["PROGRAM"], "buyer.json"], text=True, capture_output=True, timeout=40,
+                     input=f"{header}\n{rows}by air,,,,,,,,,\n,,,5,9,,,,,\n")
+assert run.returncode == 2 and "line 400003: this looks like a remark" in run.stderr
