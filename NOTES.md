@@ -2,21 +2,7 @@
 
 ## Open questions about the spec
 
-- **Should every row have to give its SKU?** Blanks are allowed, for merged cells. So a product
-  whose SKU was forgotten joins the one above if its quantities differ and its other details don't.
-- **Should a list have to end with a line break?** It needn't, as CSV allows. So if a file is cut off
-  in a cost in its last column, 152 may be read as 15, with no warning.
-- **What if a note has a whole row of the list on one of its lines?** That's byte for byte what two
-  stray quotation marks make, so the run stops, and says to put the note on one line.
-- **Is margin a share of the price, or a markup on cost?** It's taken as a share of the price, so
-  20% on a cost of 8 is 10, and not 9.60. That's the higher price, so it's safe on either reading.
-- **How do "margin" and "the minimum margin" differ?** They're taken as two settings. The price aims
-  at the margin, and rounding may take it down as far as the minimum.
-- **What if the factory charges more for a larger quantity?** Prices may neither rise nor fall below
-  cost, so the smaller quantities are raised to that price, with a warning.
-- **Whose cartons are they?** The buyer's file may give a carton for a product. Otherwise it's the
-  one in the factory's list.
-- **Which currency is freight in?** The buyer's.
+None.
 
 ## Rules that must always hold
 
@@ -35,6 +21,8 @@
 ## Other rules
 
 - A break moves up to the next full carton. If several land on one carton, the largest counts.
+- If the factory charges more for a larger quantity, the smaller orders are raised to that price,
+  with a warning.
 - A product's breaks may be in any order, but two with the same quantity leave it out.
 - One bad cell leaves its whole product out. That includes a cost of 0, and a later row whose
   details aren't written exactly as the first row's are, even a carton that the buyer's replaces.
@@ -44,7 +32,8 @@
 - So does a cell of several lines that seems to be rows joined by stray quotation marks. One sign is
   that it has the commas to end one row and begin another. The other is that it has two or more
   figures, which are numbers or blanks set off by commas alone, as in `,100,41`. Either sign is
-  enough in a column that we read, and a note needs both.
+  enough in a column that we read, and a note needs both. So a note with a whole row on one of its
+  lines stops the run.
 - In a cell, a lone CR counts as a line break, and so does one at either end. The Chinese comma
   (，) doesn't count as a comma.
 - A remark that's repeated on the rows below it counts as one, so a row with no SKU after those

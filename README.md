@@ -46,8 +46,9 @@ them blank, even the `sku`. Write plain numbers, without ¥ or commas. Have just
 
 Keep remarks and titles out of the `sku` column. A row with a new SKU, and with `from_units` and
 `cost_cny` both blank, is taken for one. If the next row that isn't blank has no SKU, the list can't
-say whose that is, so the run stops and gives the remark's line. Otherwise the remark is left out
-and named, with exit code 1.
+say whose that is, so the run stops and gives the remark's line. Remove the remark, or give that row
+its SKU if it begins a new product. A remark above a row with a SKU, or at the end of the list, is
+left out and named, with exit code 1.
 
 A name or a note may have several lines. If those look like rows of the list, as they do between two
 stray quotation marks, the run stops and gives the line. Short rows can't be told from a real note
@@ -57,6 +58,11 @@ neither the quote nor the exit code.
 
 **Such a cell is taken as it's written, so the warning has to be read.** If the cell does hold other
 rows, they're missing from the quote, and if it's a name or a SKU, the buyer sees any costs in it.
+
+**A forgotten SKU, or a file that was cut short, can go unnoticed.** A product with no SKU joins the
+one above if its quantities differ and its other details match or are blank. A list needn't end with
+a line break, so if it's cut off in a cost in its last column, 152 is read as 15. Neither gets a
+warning, and nor do rows that were cut off whole.
 
 ## The buyer's file
 
@@ -91,7 +97,8 @@ the buyer's file:
 
 - Each cell is taken from under its own heading. Every row that isn't blank in those columns joins
   the product above or begins a new one, or else the run stops.
-- A remark in the `sku` column with no quantity and no cost never takes a row that has no SKU.
+- A row with no SKU never joins a product that so far has only remarks, which are rows with
+  something in the `sku` column but no quantity and no cost.
 - Unless the run stops, each row that has a cell with a line break and a comma has its line passed
   to the code that warns of it.
 - Each of a product's rows gives one break, and there are no other breaks.
