@@ -6,8 +6,8 @@ None.
 
 ## Rules that must always hold
 
-1. We never quote below cost plus freight and the minimum margin, by however little, for any order
-   of whole cartons.
+1. We never quote below an order's outlay plus the minimum margin, by however little, for any order
+   of whole cartons. The outlay is the goods less their rebate, the freight and the shipment's fees.
 2. Ordering more never raises the unit price, and no two tiers have the same price.
 3. Every tier starts on a whole number of cartons, at or above the factory's minimum order.
 4. Every price has one of the buyer's customary endings.
@@ -17,15 +17,21 @@ None.
    rows, unless the run stops.
 8. Every cell with a line break and a comma is reported with its row's line, unless the run stops.
    Such a cell is taken as it's written, so rules 1, 5 and 6 depend on that warning being read.
+9. Every row of the costing sheet matches its row of the quote, adds up, and never shows more profit
+   than that order earns.
+10. `--costing` never changes the quote, and its figures reach neither the quote's file nor standard
+    output.
 
 ## Other rules
 
 - A break moves up to the next full carton. If several land on one carton, the largest counts.
-- If the factory charges more for a larger quantity, the smaller orders are raised to that price,
-  with a warning.
+- If the factory charges more for a larger quantity, any smaller order that would be cheaper is
+  raised to that price, and there's a warning. Its costing row still has its own cost.
 - A product's breaks may be in any order, but two with the same quantity leave it out.
 - One bad cell leaves its whole product out. That includes a cost of 0, and a later row whose
   details aren't written exactly as the first row's are, even a carton that the buyer's replaces.
+- A `rebate_percent` is read as the other numbers are, with up to 9 places, so `9%` is a bad cell.
+  A 0 below a blank differs from it. Like `moq`, it's a known column in each of the rules below.
 - Broken CSV, a row with the wrong number of cells, or a SKU that comes back after another product
   stops the run, since rows that belong to a product may have been missed.
 - So does a second header, which is a row with three or more of the known headings in it.
@@ -51,3 +57,6 @@ None.
 - `-o` begins the file with a byte-order mark, refuses to replace an input, and still saves when
   some products were left out. It can't tell which file a pipe's input came from. Standard output
   has no mark.
+- `--costing` takes only a regular file, and never a pipe or a device. The quote is put in place
+  first, once both are written in full. So a crash at that moment, or a costing file that then can't
+  be replaced, leaves the new quote beside the old sheet, and the exit code isn't 0 or 1.
