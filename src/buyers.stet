@@ -1,7 +1,7 @@
 // Reads the JSON file that holds one buyer's terms.
 import json { Json }
 import unicode
-import ./costing { Carton, FreightRate, Margin, Positive, Route }
+import ./costing { Carton, Charge, Margin, Positive, Route }
 import ./pricing { Terms }
 import ./rounding { Band, Bands }
 
@@ -12,12 +12,14 @@ pub type Currency = Text
 // `cartons` has the products that this buyer doesn't take in the factory's carton, by SKU.
 pub data Buyer { currency: Currency, terms: Terms, cartons: Map<Text, Carton> }
 
-// Nothing that adds to the floor has a default, so that a forgotten line can't lower a price.
+// The rates and the margin have no default, so that a forgotten line can't lower every price.
 data BuyerFile {
   currency: Currency,
   currency_in_yuan: Positive,
-  freight_per_kg: FreightRate,
-  freight_per_cbm: FreightRate,
+  freight_per_kg: Charge,
+  freight_per_cbm: Charge,
+  min_freight: Charge = 0,
+  shipment_cny: Charge = 0,
   margin_percent: Margin,
   min_margin_percent: Margin?,
   rounding: Bands = [Band { step: 0.01 }],
@@ -41,6 +43,8 @@ spec fn has_settings(buyer: Buyer, file: BuyerFile) -> Bool {
     and terms.route.exchange_rate == file.currency_in_yuan
     and terms.route.per_kg == file.freight_per_kg
     and terms.route.per_cbm == file.freight_per_cbm
+    and terms.route.min_freight == file.min_freight
+    and terms.route.shipment_cny == file.shipment_cny
     and terms.margin == file.margin_percent
     and terms.min_margin == (file.min_margin_percent else file.margin_percent)
     and terms.bands == file.rounding
@@ -67,6 +71,8 @@ pub fn parse(source: [u8]) -> Buyer {
     exchange_rate: file.currency_in_yuan,
     per_kg: file.freight_per_kg,
     per_cbm: file.freight_per_cbm,
+    min_freight: file.min_freight,
+    shipment_cny: file.shipment_cny,
   }
 
   terms = Terms {

@@ -9,7 +9,7 @@ fn refusal(members: Str) -> Text {
 }
 
 test "by default, prices go up to the cent and keep the whole margin" {
-  route = Route { exchange_rate: 7.1, per_kg: 0.4, per_cbm: 150 }
+  route = Route { exchange_rate: 7.1, per_kg: 0.4, per_cbm: 150, min_freight: 0, shipment_cny: 0 }
   terms = Terms { route, margin: 20, min_margin: 20, bands: [Band { step: 0.01 }] }
   expect parse("\{{required}}") == Buyer { currency: "USD", terms, cartons: Map() }
 }
@@ -38,6 +38,8 @@ test "the spaces around a carton's SKU don't count, so they can't tell two carto
 test "a missing, misspelled or impossible setting is refused" {
   expect refusal(required.replace(`, "freight_per_cbm": 150`, "")) == `"freight_per_cbm": is needed`
   expect refusal(required + `, "min_margin": 5`)
+    == `line 2: the name at column 48 isn't allowed here. Did you mean min_freight?`
+  expect refusal(required + `, "min_margin_pct": 5`)
     == `line 2: the name at column 48 isn't allowed here. Did you mean min_margin_percent?`
   expect refusal(required + `, "min_margin_percent": 21`)
     == `min_margin_percent can't be above margin_percent`
@@ -49,6 +51,14 @@ test "a missing, misspelled or impossible setting is refused" {
   expect refusal(required.replace("0.4", "-0.4")) == `"freight_per_kg": can't be negative`
   expect refusal(required.replace("USD", "$"))
     == `"currency": must be three capital letters, such as USD`
+}
+
+test "what each order pays may be nothing, but not less" {
+  route = parse("\{{required}, \"min_freight\": 140, \"shipment_cny\": 900.5}").terms.route
+  expect route.min_freight == 140 and route.shipment_cny == 900.5
+  name = each("min_freight", "shipment_cny")
+  expect refusal("{required}, \"{name}\": 0") == "accepted"
+  expect refusal("{required}, \"{name}\": -0.01") == "\"{name}\": can't be negative"
 }
 
 test "rounding rules that leave a price in doubt are refused" {

@@ -1,12 +1,12 @@
-// Works out the lowest unit price that pays for the goods, the freight and a margin. The sums are
-// done in integers of any size, and the only rounding is the last one, which is upward.
+// Works out what an order costs us, and the lowest unit price that pays for that and a margin. The
+// sums are done in integers of any size, and the only rounding is the last one, which is upward.
 import big { Integer }
 import json { Json }
 
 // A cost, a rate or a measurement, with as many places as a spreadsheet exports.
 pub type Figure = Decimal(9)
 pub type Positive = Figure where it > 0, "must be above 0"
-pub type FreightRate = Figure where it >= 0, "can't be negative"
+pub type Charge = Figure where it >= 0, "can't be negative"
 
 // A percentage of the selling price.
 pub type Margin = Figure where 0 <= it < 100, "must be at least 0 and less than 100"
@@ -29,45 +29,65 @@ pub data Carton {
 
 pub Carton is Json
 
-// What it takes to get goods to a buyer. The freight rates are in the buyer's currency, and
-// `exchange_rate` is the yuan that one unit of that currency buys.
-pub data Route { exchange_rate: Positive, per_kg: FreightRate, per_cbm: FreightRate }
+// What it takes to get goods to a buyer. The freight charges are in the buyer's currency, and
+// `exchange_rate` is the yuan that one unit of that currency buys. Each order pays at least
+// `min_freight`, and pays `shipment_cny` once.
+pub data Route {
+  exchange_rate: Positive,
+  per_kg: Charge,
+  per_cbm: Charge,
+  min_freight: Charge,
+  shipment_cny: Charge,
+}
+
+// Whole cartons of one product, which ship alone. `cost` is a unit's at that quantity, in yuan.
+pub data Order { cartons: Count, carton: Carton, cost: Positive }
+
+// An order's exact amounts. They're counted in parts, which are small enough to make each one
+// whole. `takings_per_step` is what each ten-thousandth on the unit price brings in.
+pub data Costs { goods: Integer, freight: Integer, shipment: Integer, takings_per_step: Integer }
 
 const figure_scale = 1_000_000_000
 const two_scales = figure_scale * figure_scale
 const cm3_per_cbm = 1_000_000
 
-// Says whether selling a carton at `price` a unit leaves at least `margin`, whether the freight is
-// charged by weight or by volume. `price` is in ten-thousandths, and `cost` is a unit's, in yuan.
-pub spec fn keeps_margin(
-  price: Int,
-  cost: Positive,
-  carton: Carton,
-  route: Route,
-  margin: Margin,
-) -> Bool {
-  takings = price * takings_per_step(carton, route, margin)
-  goods = goods_cost(cost, carton)
-  rate = route.exchange_rate.units
-  takings >= goods + charge_by_weight(carton, route) * rate
-    and takings >= goods + charge_by_volume(carton, route) * rate
+// Says whether selling the order at `price` a unit, in ten-thousandths, leaves at least `margin`.
+pub spec fn keeps_margin(price: Int, order: Order, route: Route, margin: Margin) -> Bool {
+  all = 100_000_000_000
+  takings(price, order, route) * (all - margin.units) >= outlay(order, route) * all
 }
 
-// What each ten-thousandth on the unit price brings in for a carton, after the margin is set aside,
-// in 10^-51 yuan.
-spec fn takings_per_step(carton: Carton, route: Route, margin: Margin) -> Int {
+// The amounts below are in parts, and one of the buyer's currency has 10^42 times this many.
+spec fn fineness(route: Route) -> Int {
   claim result > 0
 
-  e9 = 1_000_000_000
-  (100 * e9 - margin.units) * carton.units * route.exchange_rate.units * e9 * e9 * e9
+  route.exchange_rate.units
 }
 
-// In 10^-51 yuan.
-spec fn goods_cost(cost: Positive, carton: Carton) -> Int {
-  claim result > 0
-
+spec fn takings(price: Int, order: Order, route: Route) -> Int {
   e9 = 1_000_000_000
-  cost.units * carton.units * e9 * e9 * e9 * e9 * 1_000_000
+  price * order.cartons * order.carton.units * fineness(route) * e9 * e9 * e9 * e9 * 100
+}
+
+spec fn outlay(order: Order, route: Route) -> Int {
+  goods_cost(order) + freight_charge(order, route) + shipment_fee(route)
+}
+
+spec fn goods_cost(order: Order) -> Int {
+  e9 = 1_000_000_000
+  order.cartons * order.carton.units * order.cost.units * e9 * e9 * e9 * e9 * 1_000_000
+}
+
+spec fn freight_charge(order: Order, route: Route) -> Int {
+  e9 = 1_000_000_000
+  each_carton = max(charge_by_weight(order.carton, route), charge_by_volume(order.carton, route))
+  least = route.min_freight.units * e9 * e9 * e9 * 1_000_000
+  max(order.cartons * each_carton, least) * fineness(route)
+}
+
+spec fn shipment_fee(route: Route) -> Int {
+  e9 = 1_000_000_000
+  route.shipment_cny.units * e9 * e9 * e9 * e9 * 1_000_000
 }
 
 // In 10^-42 of the buyer's currency.
@@ -83,52 +103,59 @@ spec fn charge_by_volume(carton: Carton, route: Route) -> Int {
   carton.length_cm.units * carton.width_cm.units * carton.height_cm.units * route.per_cbm.units
 }
 
-// Returns the lowest unit price that leaves `margin`, or none if that's too large for a Price.
-pub fn lowest_price(cost: Positive, carton: Carton, route: Route, margin: Margin) -> Price? {
-  claim if result is some(price) {
-    keeps_margin(price.units, cost, carton, route, margin)
-      and not keeps_margin(price.units - 1, cost, carton, route, margin)
-  }
-
-  claim if result is none {
-    not keeps_margin(max_price.units, cost, carton, route, margin)
-  }
-
-  // What a carton costs us, in 10^-51 yuan.
-  rate = route.exchange_rate.units
-  goods =
-    whole(cost).mul_int(carton.units).mul_int(cm3_per_cbm).mul_int(two_scales).mul_int(two_scales)
-  outlay = goods.add(carton_freight(carton, route).mul_int(rate))
-
-  // What each ten-thousandth on the unit price brings in after the margin, on the same scale.
-  share = whole(100 - margin)
-  income = share.mul_int(carton.units).mul_int(rate).mul_int(two_scales).mul_int(figure_scale)
-
-  // These are the amounts that `keeps_margin` compares.
-  prove goods.value() == goods_cost(cost, carton)
-  prove income.value() == takings_per_step(carton, route, margin)
-  prove outlay.value()
-    == goods.value()
-      + max(charge_by_weight(carton, route) * rate, charge_by_volume(carton, route) * rate)
-
-  // So the whole rule comes down to one division.
-  prove every price: Int {
-    keeps_margin(price, cost, carton, route, margin) == (price * income.value() >= outlay.value())
-  }
-
-  price_to_cover(outlay, income)
+pub spec fn are_costs_of(costs: Costs, order: Order, route: Route) -> Bool {
+  costs.goods.value() == goods_cost(order)
+    and costs.freight.value() == freight_charge(order, route)
+    and costs.shipment.value() == shipment_fee(route)
+    and costs.takings_per_step.value() == takings(1, order, route)
 }
 
-// Returns the lowest price that brings in `outlay`, if each ten-thousandth brings in `income`.
-fn price_to_cover(outlay: Integer, income: Integer) -> Price? {
-  proved require outlay.value() > 0 and income.value() > 0
-  claim match result {
-    some(price) =>
-      (price.units - 1) * income.value() < outlay.value() <= price.units * income.value()
-    none => max_price.units * income.value() < outlay.value()
+pub fn Order.costs(self, route: Route) -> Costs {
+  claim are_costs_of(result, self, route)
+
+  units = Integer.from_int(@cartons).mul_int(@carton.units)
+  rate = route.exchange_rate.units
+  by_carton = carton_freight(@carton, route).mul_int(@cartons)
+  least = whole(route.min_freight).mul_int(two_scales).mul_int(figure_scale * cm3_per_cbm)
+  Costs {
+    goods: times_e42(units.mul_int(@cost.units)),
+    freight: larger(by_carton, least).mul_int(rate),
+    shipment: times_e42(whole(route.shipment_cny)),
+    takings_per_step: units.mul_int(rate).mul_int(two_scales).mul_int(two_scales).mul_int(100),
+  }
+}
+
+// Returns the lowest unit price that leaves `margin`, or none if that's too large for a Price.
+pub fn lowest_price(order: Order, route: Route, margin: Margin) -> Price? {
+  claim if result is some(price) {
+    keeps_margin(price.units, order, route, margin)
+      and not keeps_margin(price.units - 1, order, route, margin)
   }
 
-  units = outlay.div_rounded(income, :ceiling) else panic("the income is above 0")
+  claim if result is none { not keeps_margin(max_price.units, order, route, margin) }
+
+  costs = order.costs(route)
+  needed = costs.goods.add(costs.freight).add(costs.shipment).mul_int(100 * figure_scale)
+  income = costs.takings_per_step.mul_int((100 - margin).units)
+
+  // The whole rule comes down to one division.
+  prove every price: Int {
+    keeps_margin(price, order, route, margin) == (price * income.value() >= needed.value())
+  }
+
+  price_to_cover(needed, income)
+}
+
+// Returns the lowest price that brings in `needed`, if each ten-thousandth brings in `income`.
+fn price_to_cover(needed: Integer, income: Integer) -> Price? {
+  proved require needed.value() > 0 and income.value() > 0
+  claim match result {
+    some(price) =>
+      (price.units - 1) * income.value() < needed.value() <= price.units * income.value()
+    none => max_price.units * income.value() < needed.value()
+  }
+
+  units = needed.div_rounded(income, :ceiling) else panic("the income is above 0")
   Price.of(Money.units(try units.to_int()))
 }
 
@@ -138,9 +165,15 @@ fn carton_freight(carton: Carton, route: Route) -> Integer {
 
   weight = whole(carton.kg).mul_int(two_scales).mul_int(cm3_per_cbm)
   volume = whole(carton.length_cm).mul_int(carton.width_cm.units).mul_int(carton.height_cm.units)
-  by_weight = weight.mul_int(route.per_kg.units)
-  by_volume = volume.mul_int(route.per_cbm.units)
-  if by_weight.compare(by_volume) >= 0 { by_weight } else { by_volume }
+  larger(weight.mul_int(route.per_kg.units), volume.mul_int(route.per_cbm.units))
+}
+
+fn larger(take one: Integer, take other: Integer) -> Integer {
+  if one.compare(other) >= 0 { one } else { other }
+}
+
+fn times_e42(number: Integer) -> Integer {
+  number.mul_int(two_scales).mul_int(two_scales).mul_int(1_000_000)
 }
 
 // The figure in billionths.

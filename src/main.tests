@@ -272,6 +272,23 @@ test "a cost that rises with quantity lifts the smaller orders, with a warning" 
   })
 }
 
+// Writes order.json, which has the dollar buyer's settings and some more.
+fn write_buyer(more: Str) {
+  scenarios.write_file("order.json", dollar_buyer.replace("}", ", {more}}"))
+}
+
+const order_fees = `"shipment_cny": 700, "min_freight": 50`
+const lamp_rows = lamp_row + ",,,1000,35,,,,,,\n"
+
+test "each tier pays for its shipment and the forwarder's minimum" with scenarios {
+  with_tool(() => {
+    write_buyer(order_fees)
+    expect run_command("order.json", input: full_header + lamp_rows) == CommandResult {
+      stdout: quote_header + "A,Lamp,10,10,100,9.38,USD\nA,Lamp,10,100,1000,6.69,USD\n",
+    }
+  })
+}
+
 test "a buyer's carton that matches no product gets a warning" with scenarios {
   with_tool(() => {
     expect run_command("plain.json", input: list_header + "A,a,,10,5") == CommandResult {

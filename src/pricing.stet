@@ -1,5 +1,7 @@
 // Turns one product's factory costs into the tiers that a buyer is quoted.
-import ./costing { Carton, Count, Margin, Positive, Price, Route, keeps_margin, lowest_price }
+import ./costing {
+  Carton, Count, Margin, Order, Positive, Price, Route, keeps_margin, lowest_price,
+}
 import ./rounding { Bands, is_customary }
 import ./tiers { Tier, gets_cheaper }
 
@@ -12,6 +14,10 @@ pub type Breaks = List<Break>
 
 // `min_order` is in units.
 pub data Product { min_order: Count, breaks: Breaks, carton: Carton }
+
+pub fn Product.order(self, cartons: Count, factory: Break) -> Order {
+  Order { cartons, carton: @carton, cost: factory.cost }
+}
 
 // The first quantity at which the factory's cost goes up, if there is one.
 pub fn Product.first_rise(self) -> Count? {
@@ -48,13 +54,8 @@ pub fn quote(product: Product, terms: Terms) -> List<Tier>? {
         every at in 0..product.breaks.size {
           if cartons >= tier.cartons
               and is_charged(product.breaks, at, cartons * product.carton.units) {
-            keeps_margin(
-              tier.price.units,
-              product.breaks[at].cost,
-              product.carton,
-              terms.route,
-              terms.min_margin,
-            )
+            order = product.order(cartons, product.breaks[at])
+            keeps_margin(tier.price.units, order, terms.route, terms.min_margin)
           }
         }
       }
@@ -104,10 +105,8 @@ fn draft_tiers(product: Product, terms: Terms) -> List<Tier>? {
 
   var drafts = List<Tier>()
   for factory in product.breaks {
-    drafts.push(Tier {
-      cartons: cartons_for(max(factory.quantity, product.min_order), product.carton),
-      price: try unit_price(factory.cost, product.carton, terms),
-    })
+    cartons = cartons_for(max(factory.quantity, product.min_order), product.carton)
+    drafts.push(Tier { cartons, price: try unit_price(product.order(cartons, factory), terms) })
   }
 
   drafts
@@ -115,8 +114,9 @@ fn draft_tiers(product: Product, terms: Terms) -> List<Tier>? {
 
 spec fn is_draft(draft: Tier, factory: Break, product: Product, terms: Terms) -> Bool {
   units = product.carton.units
+  order = product.order(draft.cartons, factory)
   (draft.cartons - 1) * units < max(factory.quantity, product.min_order) <= draft.cartons * units
-    and keeps_margin(draft.price.units, factory.cost, product.carton, terms.route, terms.min_margin)
+    and keeps_margin(draft.price.units, order, terms.route, terms.min_margin)
     and is_customary(draft.price, terms.bands)
 }
 
@@ -127,13 +127,13 @@ fn cartons_for(quantity: Count, carton: Carton) -> Count {
   quantity.ceil_div(carton.units)
 }
 
-fn unit_price(cost: Positive, carton: Carton, terms: Terms) -> Price? {
+fn unit_price(order: Order, terms: Terms) -> Price? {
   claim if result is some(price) {
-    keeps_margin(price.units, cost, carton, terms.route, terms.min_margin)
+    keeps_margin(price.units, order, terms.route, terms.min_margin)
       and is_customary(price, terms.bands)
   }
 
-  target = try lowest_price(cost, carton, terms.route, terms.margin)
-  floor = try lowest_price(cost, carton, terms.route, terms.min_margin)
+  target = try lowest_price(order, terms.route, terms.margin)
+  floor = try lowest_price(order, terms.route, terms.min_margin)
   rounding.tidy(target, floor, terms.bands)
 }

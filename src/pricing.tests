@@ -5,7 +5,7 @@ const box = Carton { units: 48, kg: 12, length_cm: 50, width_cm: 40, height_cm: 
 
 // With these, a price is the cost, rounded up to a tenth.
 const at_cost = Terms {
-  route: Route { exchange_rate: 1, per_kg: 0, per_cbm: 0 },
+  route: Route { exchange_rate: 1, per_kg: 0, per_cbm: 0, min_freight: 0, shipment_cny: 0 },
   margin: 0,
   min_margin: 0,
   bands: [Band { step: 0.1 }],
@@ -37,6 +37,11 @@ test "rounding may give up some margin, but not the minimum" {
   expect quoted(1, [(1, 8)], Terms { ..terms, min_margin: 20 }) == ["1 at 10.99"]
 }
 
+test "each start bears the whole shipment, so breaks with one cost get different prices" {
+  terms = Terms { ..at_cost, route: Route { ..at_cost.route, shipment_cny: 96 } }
+  expect quoted(1, [(48, 8), (96, 8), (960, 8.5)], terms) == ["1 at 10", "2 at 9", "20 at 8.6"]
+}
+
 test "the largest quantity doesn't overflow" {
   expect quoted(Int.max_value(), [(1, 8)]) == ["192153584101141163 at 8"]
 }
@@ -55,6 +60,8 @@ data World {
   cbm: Few,
   per_kg: Some,
   per_cbm: Some,
+  min_freight: Some,
+  shipment: Some,
   rate: Few,
   min_margin: Some,
   extra_margin: Some,
@@ -72,18 +79,18 @@ fn World.costs(self) -> List<(Int, Int)> {
   costs
 }
 
-// Ten-thousandths of the currency that cover a unit's cost, its freight and the margin.
-fn World.needed(self, yuan: Int, margin: Int) -> Int {
-  freight = max(@kg * @per_kg, @cbm * @per_cbm)
-  ((yuan * @per_carton + freight * @rate) * 1_000_000).ceil_div(
-    @per_carton * @rate * (100 - margin)
-  )
+// Ten-thousandths of the currency that cover a unit's share of the order's outlay, and the margin.
+fn World.needed(self, cartons: Int, yuan: Int, margin: Int) -> Int {
+  units = cartons * @per_carton
+  freight = max(cartons * max(@kg * @per_kg, @cbm * @per_cbm), 20 * @min_freight)
+  outlay_in_yuan = yuan * units + freight * @rate + @shipment
+  (outlay_in_yuan * 1_000_000).ceil_div(units * @rate * (100 - margin))
 }
 
 // Prices are multiples of 0.25 below `coarse_from`, and then end in .49 or .99.
-fn World.price_for(self, yuan: Int) -> Int {
-  target = @needed(yuan, @min_margin + @extra_margin)
-  floor = @needed(yuan, @min_margin)
+fn World.price_for(self, cartons: Int, yuan: Int) -> Int {
+  target = @needed(cartons, yuan, @min_margin + @extra_margin)
+  floor = @needed(cartons, yuan, @min_margin)
   var best: Int? = none
   for cents in max(target / 100 - 100, 0)..target / 100 + 100 {
     is_usual = if cents < @coarse_from * 100 { cents % 25 == 0 } else { cents % 50 == 49 }
@@ -96,15 +103,21 @@ fn World.price_for(self, yuan: Int) -> Int {
   best else panic("every 100 cents have an ending")
 }
 
-// Prices each order by itself, raises it to the dearest larger order, and lists the changes.
+// The quantity and the cost that the factory goes by, if it accepts the order.
+fn World.cost_for(self, cartons: Int) -> (Int, Int)? {
+  units = cartons * @per_carton
+  if units < @min_order { return none }
+  costs = @costs()
+  costs.last_where(pair => pair.0 <= units)
+}
+
+// Prices each order that may start a tier, raises it to the dearest larger one, and lists the
+// changes.
 fn World.expected(self) -> List<(Int, Int)> {
   var orders = List<(Int, Int)>()
   for cartons in 1..=61 {
-    units = cartons * @per_carton
-    if units < @min_order { continue }
-    costs = @costs()
-    cost = costs.last_where(pair => pair.0 <= units) else continue
-    orders.push((cartons, @price_for(cost.1)))
+    cost = @cost_for(cartons) else continue
+    if @cost_for(cartons - 1) != cost { orders.push((cartons, @price_for(cartons, cost.1))) }
   }
 
   var changes = List<(Int, Int)>()
@@ -135,6 +148,8 @@ test "a quote matches a model that prices every order" (world: World) {
       exchange_rate: Figure(world.rate),
       per_kg: Figure(world.per_kg),
       per_cbm: Figure(world.per_cbm),
+      min_freight: Figure(20 * world.min_freight),
+      shipment_cny: Figure(world.shipment),
     },
     margin: Figure(world.min_margin + world.extra_margin),
     min_margin: Figure(world.min_margin),
@@ -146,4 +161,11 @@ test "a quote matches a model that prices every order" (world: World) {
 
   found = quote(product, terms) else panic("these prices are small")
   expect found.map(tier => (Int(tier.cartons), tier.price.units)) == world.expected()
+
+  // Every order pays for itself, and not just those at which a tier may start.
+  for cartons in 1..=70 {
+    cost = world.cost_for(cartons) else continue
+    tier = found.last_where(tier => tier.cartons <= cartons) else panic("this order has no price")
+    expect tier.price.units >= world.needed(cartons, cost.1, world.min_margin)
+  }
 }

@@ -1,7 +1,7 @@
 // Rules 1 to 4 of NOTES.md, said of the cells in the factory's list and not of what the code made
 // of them. Nothing here runs.
 import ./buyers { Buyer }
-import ./costing { Carton, Count, keeps_margin }
+import ./costing { Carton, Count, Order, keeps_margin }
 import ./price_list { Column, Listing }
 import ./pricing { Break, Breaks, Product, Terms, is_charged }
 import ./products { agrees, has_break, has_count, lists_breaks, ships_in }
@@ -61,7 +61,8 @@ pub spec fn never_loses(tier: Tier, listing: Listing, carton: Carton, terms: Ter
   every cartons: Count {
     every factory: Break {
       if cartons >= tier.cartons and is_listed_for(listing, factory, cartons * carton.units) {
-        keeps_margin(tier.price.units, factory.cost, carton, terms.route, terms.min_margin)
+        order = Order { cartons, carton, cost: factory.cost }
+        keeps_margin(tier.price.units, order, terms.route, terms.min_margin)
       }
     }
   }
