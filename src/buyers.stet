@@ -1,7 +1,7 @@
 // Reads the JSON file that holds one buyer's terms.
 import json { Json }
 import unicode
-import ./costing { Carton, Charge, Margin, Positive, Route }
+import ./costing { Carton, Charge, Margin, Percent, Positive, Route }
 import ./pricing { Terms }
 import ./rounding { Band, Bands }
 
@@ -20,6 +20,7 @@ data BuyerFile {
   freight_per_cbm: Charge,
   min_freight: Charge = 0,
   shipment_cny: Charge = 0,
+  vat_percent: Percent = 13,
   margin_percent: Margin,
   min_margin_percent: Margin?,
   rounding: Bands = [Band { step: 0.01 }],
@@ -45,6 +46,7 @@ spec fn has_settings(buyer: Buyer, file: BuyerFile) -> Bool {
     and terms.route.per_cbm == file.freight_per_cbm
     and terms.route.min_freight == file.min_freight
     and terms.route.shipment_cny == file.shipment_cny
+    and terms.route.vat == file.vat_percent
     and terms.margin == file.margin_percent
     and terms.min_margin == (file.min_margin_percent else file.margin_percent)
     and terms.bands == file.rounding
@@ -73,6 +75,7 @@ pub fn parse(source: [u8]) -> Buyer {
     per_cbm: file.freight_per_cbm,
     min_freight: file.min_freight,
     shipment_cny: file.shipment_cny,
+    vat: file.vat_percent,
   }
 
   terms = Terms {

@@ -9,7 +9,15 @@ fn refusal(members: Str) -> Text {
 }
 
 test "by default, prices go up to the cent and keep the whole margin" {
-  route = Route { exchange_rate: 7.1, per_kg: 0.4, per_cbm: 150, min_freight: 0, shipment_cny: 0 }
+  route = Route {
+    exchange_rate: 7.1,
+    per_kg: 0.4,
+    per_cbm: 150,
+    min_freight: 0,
+    shipment_cny: 0,
+    vat: 13,
+  }
+
   terms = Terms { route, margin: 20, min_margin: 20, bands: [Band { step: 0.01 }] }
   expect parse("\{{required}}") == Buyer { currency: "USD", terms, cartons: Map() }
 }
@@ -59,6 +67,13 @@ test "what each order pays may be nothing, but not less" {
   name = each("min_freight", "shipment_cny")
   expect refusal("{required}, \"{name}\": 0") == "accepted"
   expect refusal("{required}, \"{name}\": -0.01") == "\"{name}\": can't be negative"
+}
+
+test "VAT may be from 0 to just under 100" {
+  expect parse("\{{required}, \"vat_percent\": 0}").terms.route.vat == 0
+  expect parse("\{{required}, \"vat_percent\": 99.9}").terms.route.vat == 99.9
+  expect refusal("{required}, \"vat_percent\": {each(-1, 100)}")
+    == `"vat_percent": must be at least 0 and less than 100`
 }
 
 test "rounding rules that leave a price in doubt are refused" {

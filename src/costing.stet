@@ -8,8 +8,10 @@ pub type Figure = Decimal(9)
 pub type Positive = Figure where it > 0, "must be above 0"
 pub type Charge = Figure where it >= 0, "can't be negative"
 
+pub type Percent = Figure where 0 <= it < 100, "must be at least 0 and less than 100"
+
 // A percentage of the selling price.
-pub type Margin = Figure where 0 <= it < 100, "must be at least 0 and less than 100"
+pub type Margin = Percent
 
 // An amount of the buyer's currency. The limit leaves room in an Int to round a price up.
 pub type Money = Decimal(4)
@@ -31,21 +33,29 @@ pub Carton is Json
 
 // What it takes to get goods to a buyer. The freight charges are in the buyer's currency, and
 // `exchange_rate` is the yuan that one unit of that currency buys. Each order pays at least
-// `min_freight`, and pays `shipment_cny` once.
+// `min_freight`, and pays `shipment_cny` once. The factory's costs include `vat`.
 pub data Route {
   exchange_rate: Positive,
   per_kg: Charge,
   per_cbm: Charge,
   min_freight: Charge,
   shipment_cny: Charge,
+  vat: Percent,
 }
 
-// Whole cartons of one product, which ship alone. `cost` is a unit's at that quantity, in yuan.
-pub data Order { cartons: Count, carton: Carton, cost: Positive }
+// Whole cartons of one product, which ship alone. `cost` is a unit's at that quantity, in yuan, and
+// `rebate` is what we get back of that cost before VAT.
+pub data Order { cartons: Count, carton: Carton, cost: Positive, rebate: Percent }
 
 // An order's exact amounts. They're counted in parts, which are small enough to make each one
 // whole. `takings_per_step` is what each ten-thousandth on the unit price brings in.
-pub data Costs { goods: Integer, freight: Integer, shipment: Integer, takings_per_step: Integer }
+pub data Costs {
+  goods: Integer,
+  rebate: Integer,
+  freight: Integer,
+  shipment: Integer,
+  takings_per_step: Integer,
+}
 
 const figure_scale = 1_000_000_000
 const two_scales = figure_scale * figure_scale
@@ -61,8 +71,11 @@ pub spec fn keeps_margin(price: Int, order: Order, route: Route, margin: Margin)
 spec fn fineness(route: Route) -> Int {
   claim result > 0
 
-  route.exchange_rate.units
+  route.exchange_rate.units * with_vat(route)
 }
+
+// 100 + the VAT, in billionths.
+spec fn with_vat(route: Route) -> Int { 100_000_000_000 + route.vat.units }
 
 spec fn takings(price: Int, order: Order, route: Route) -> Int {
   e9 = 1_000_000_000
@@ -70,10 +83,15 @@ spec fn takings(price: Int, order: Order, route: Route) -> Int {
 }
 
 spec fn outlay(order: Order, route: Route) -> Int {
-  goods_cost(order) + freight_charge(order, route) + shipment_fee(route)
+  goods_cost(order, route) - rebate_due(order) + freight_charge(order, route) + shipment_fee(route)
 }
 
-spec fn goods_cost(order: Order) -> Int {
+spec fn goods_cost(order: Order, route: Route) -> Int { invoiced(order) * with_vat(route) }
+
+spec fn rebate_due(order: Order) -> Int { invoiced(order) * order.rebate.units }
+
+// What the factory charges for the order, in 10^-51 yuan.
+spec fn invoiced(order: Order) -> Int {
   e9 = 1_000_000_000
   order.cartons * order.carton.units * order.cost.units * e9 * e9 * e9 * e9 * 1_000_000
 }
@@ -87,7 +105,7 @@ spec fn freight_charge(order: Order, route: Route) -> Int {
 
 spec fn shipment_fee(route: Route) -> Int {
   e9 = 1_000_000_000
-  route.shipment_cny.units * e9 * e9 * e9 * e9 * 1_000_000
+  route.shipment_cny.units * e9 * e9 * e9 * e9 * 1_000_000 * with_vat(route)
 }
 
 // In 10^-42 of the buyer's currency.
@@ -104,7 +122,8 @@ spec fn charge_by_volume(carton: Carton, route: Route) -> Int {
 }
 
 pub spec fn are_costs_of(costs: Costs, order: Order, route: Route) -> Bool {
-  costs.goods.value() == goods_cost(order)
+  costs.goods.value() == goods_cost(order, route)
+    and costs.rebate.value() == rebate_due(order)
     and costs.freight.value() == freight_charge(order, route)
     and costs.shipment.value() == shipment_fee(route)
     and costs.takings_per_step.value() == takings(1, order, route)
@@ -114,16 +133,21 @@ pub fn Order.costs(self, route: Route) -> Costs {
   claim are_costs_of(result, self, route)
 
   units = Integer.from_int(@cartons).mul_int(@carton.units)
-  rate = route.exchange_rate.units
+  invoice = times_e42(units.mul_int(@cost.units))
+  gross = 100 * figure_scale + route.vat.units
+  scale = whole(route.exchange_rate).mul_int(gross)
   by_carton = carton_freight(@carton, route).mul_int(@cartons)
   least = whole(route.min_freight).mul_int(two_scales).mul_int(figure_scale * cm3_per_cbm)
   Costs {
-    goods: times_e42(units.mul_int(@cost.units)),
-    freight: larger(by_carton, least).mul_int(rate),
-    shipment: times_e42(whole(route.shipment_cny)),
-    takings_per_step: units.mul_int(rate).mul_int(two_scales).mul_int(two_scales).mul_int(100),
+    goods: invoice.mul_int(gross),
+    rebate: invoice.mul_int(@rebate.units),
+    freight: larger(by_carton, least).mul(scale),
+    shipment: times_e42(whole(route.shipment_cny)).mul_int(gross),
+    takings_per_step: units.mul(scale).mul_int(two_scales).mul_int(two_scales).mul_int(100),
   }
 }
+
+pub fn Costs.total(self) -> Integer { @goods.sub(@rebate).add(@freight).add(@shipment) }
 
 // Returns the lowest unit price that leaves `margin`, or none if that's too large for a Price.
 pub fn lowest_price(order: Order, route: Route, margin: Margin) -> Price? {
@@ -135,7 +159,7 @@ pub fn lowest_price(order: Order, route: Route, margin: Margin) -> Price? {
   claim if result is none { not keeps_margin(max_price.units, order, route, margin) }
 
   costs = order.costs(route)
-  needed = costs.goods.add(costs.freight).add(costs.shipment).mul_int(100 * figure_scale)
+  needed = costs.total().mul_int(100 * figure_scale)
   income = costs.takings_per_step.mul_int((100 - margin).units)
 
   // The whole rule comes down to one division.

@@ -7,9 +7,12 @@ const no_freight = Route {
   per_cbm: 0,
   min_freight: 0,
   shipment_cny: 0,
+  vat: 13,
 }
 
-fn boxes(cartons: Count, cost: Positive) -> Order { Order { cartons, carton: box, cost } }
+fn boxes(cartons: Count, cost: Positive) -> Order {
+  Order { cartons, carton: box, cost, rebate: 0 }
+}
 
 test "the margin is a share of the price" {
   expect lowest_price(boxes(1, 56), no_freight, 0) == 8
@@ -38,6 +41,14 @@ test "the forwarder's minimum replaces the freight until the cartons come to mor
   expect lowest_price(boxes(1, 7), route, 0) == 1.80
   expect lowest_price(boxes(3, 7), route, 0) == 1.2667
   expect lowest_price(boxes(each(4, 5), 7), route, 0) == 1.20
+}
+
+test "the rebate is a share of the cost before VAT, and of nothing else" {
+  order = Order { ..boxes(1, 79.1), rebate: 13 }
+  expect lowest_price(order, no_freight, 0) == 10
+  expect lowest_price(Order { ..order, rebate: 9 }, no_freight, 0) == 10.40
+  expect lowest_price(order, Route { ..no_freight, per_kg: 2, shipment_cny: 700 }, 0) == 11.20
+  expect lowest_price(Order { ..order, rebate: 12.999999999 }, no_freight, 0) == 10.0001
 }
 
 test "the smallest excess rounds up, and an exact price doesn't" {

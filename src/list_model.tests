@@ -5,7 +5,7 @@ import csv
 import unicode
 import server/scenarios { CommandResult }
 import ./buyers { Buyer }
-import ./costing { Carton, Count, Figure, Money, Positive }
+import ./costing { Carton, Count, Figure, Money, Percent, Positive }
 import ./pricing { Break, Product }
 
 // This stands for a line break that really is inside a cell.
@@ -16,6 +16,8 @@ const required = ["sku", "name", "moq", "from_units", "cost_cny"]
 const carton_columns = [
   "carton_units", "carton_kg", "carton_length_cm", "carton_width_cm", "carton_height_cm",
 ]
+
+const optional: List<Str> = carton_columns[..] + ["rebate_percent"]
 
 data Row { line: Int, cells: Map<Text, Text> }
 
@@ -58,14 +60,14 @@ fn read_list(list: [u8]) -> Reading {
     if names.is_empty() {
       names = cells.map(cell => cell.lower_ascii())
       if required.any(column => names.count(name => name == column) != 1) { return broken }
-      if carton_columns.any(column => names.count(name => name == column) > 1) { return broken }
+      if optional.any(column => names.count(name => name == column) > 1) { return broken }
       continue
     }
 
     if cells.size != names.size { return broken }
     var row = Row { line: start, cells: Map() }
     for at, name in names {
-      if required.has(name) or carton_columns.has(name) { row.cells[name] = cells[at] }
+      if required.has(name) or optional.has(name) { row.cells[name] = cells[at] }
     }
 
     sku = row.get("sku")
@@ -113,7 +115,7 @@ fn factory_carton(rows: [Row]) -> Carton? {
 fn quoted_rows(rows: [Row], buyer: Buyer) -> List<List<Text>>? {
   (sku, name, moq) = (rows[0].get("sku"), rows[0].get("name"), rows[0].get("moq"))
   if sku.is_empty() or not agree(rows, ["name", "moq"]) { return none }
-  if not agree(rows, carton_columns) { return none }
+  if not agree(rows, optional) { return none }
 
   var breaks = List<Break>()
   for row in rows {
@@ -125,7 +127,11 @@ fn quoted_rows(rows: [Row], buyer: Buyer) -> List<List<Text>>? {
 
   carton: Carton = buyer.cartons.get(sku) else try factory_carton(rows)
   min_order = if moq.is_empty() { breaks[0].quantity } else { try count_of(moq) }
-  tiers = try pricing.quote(Product { min_order, breaks, carton }, buyer.terms)
+  written = rows[0].get("rebate_percent")
+  rebate: Percent = if written.is_empty() { 0 } else { try Percent.of(try Figure.read(written)) }
+  if rebate > buyer.terms.route.vat { return none }
+
+  tiers = try pricing.quote(Product { min_order, breaks, carton, rebate }, buyer.terms)
   tiers.map(tier => [
     sku,
     name,

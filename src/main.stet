@@ -32,7 +32,7 @@ fn offer_for(listing: Listing, buyer: Buyer) -> Offer {
   claim if succeeds { rules.keeps_rules(result, listing, buyer) }
 
   first = listing.rows[0]
-  product = products.parse(listing, buyer.cartons.get(listing.sku()))
+  product = products.parse(listing, buyer.cartons.get(listing.sku()), buyer.terms.route.vat)
   tiers = pricing.quote(product, buyer.terms)
     else fail Refusal { line: first.line, reason: "its price would be above 100 trillion" }
   proof rules.quote_never_loses(listing, product, buyer.terms)

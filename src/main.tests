@@ -289,6 +289,55 @@ test "each tier pays for its shipment and the forwarder's minimum" with scenario
   })
 }
 
+const rebate_header = full_header.replace("notes", "rebate_percent")
+
+test "a rebate lowers the price" with scenarios {
+  rows = """
+    A,Lamp,,100,79.1,10,5,40,30,20,13
+    ,,,1000,56.5,,,,,,
+    B,Fan,,100,79.1,10,5,40,30,20,9
+    C,Plug,,100,79.1,10,5,40,30,20,
+    D,Clock,,100,77.1225,10,5,40,30,20,13
+    """
+  with_tool(() => {
+    expect run_command("dollar.json", input: rebate_header + rows) == CommandResult {
+      stdout: quote_header + """
+        A,Lamp,10,10,100,12.82,USD
+        A,Lamp,10,100,1000,9.25,USD
+        B,Fan,10,10,100,13.32,USD
+        C,Plug,10,10,100,14.44,USD
+        D,Clock,10,10,100,12.50,USD
+
+        """,
+    }
+  })
+}
+
+test "a rebate that's above the VAT, differs or isn't a number leaves its product out"
+    with scenarios {
+  rows = """
+    A,Lamp,,100,76.3,10,5,40,30,20,13
+    B,Fan,,100,76.3,10,5,40,30,20,9
+    C,Plug,,100,76.3,10,5,40,30,20,9
+    ,,,1000,70,,,,,,5
+    D,Clock,,100,76.3,10,5,40,30,20,9%
+    """
+  with_tool(() => {
+    write_buyer(`"vat_percent": 9`)
+    expect run_command("order.json", input: rebate_header + rows) == CommandResult {
+      exit_code: 1,
+      stdout: quote_header + "B,Fan,10,10,100,12.82,USD\n",
+      stderr: """
+        export-quote: line 2: rebate_percent must be a number from 0 to vat_percent, which is 9, so "A" is left out
+        export-quote: line 5: rebate_percent differs from line 4, so "C" is left out
+        export-quote: line 6: rebate_percent must be a number from 0 to vat_percent, which is 9, so "D" is left out
+        export-quote: the quote lacks 3 products
+
+        """,
+    }
+  })
+}
+
 test "a buyer's carton that matches no product gets a warning" with scenarios {
   with_tool(() => {
     expect run_command("plain.json", input: list_header + "A,a,,10,5") == CommandResult {
@@ -455,7 +504,7 @@ test "a row gets one warning just if a cell has a line break and a comma, wherev
   with_tool(() => {
     // These are the header, a product's first and later rows, a skipped row and the last one.
     for line in [0, 1, 2, 3, 8] {
-      for column in 0..=10 {
+      for column in 0..=11 {
         mistakes: List<Mistake> = [:only_a_note(3), :quoted(line, column, cell)]
         _ = run_checked(sloppy_list(mistakes, 0, :undamaged, "\n"))
       }

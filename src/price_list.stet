@@ -16,6 +16,7 @@ pub table Column   | is_required: Bool {
   carton_length_cm | false
   carton_width_cm  | false
   carton_height_cm | false
+  rebate_percent   | false
 }
 
 // `cells` has one trimmed cell for each Column, which is empty if the list lacks that column.

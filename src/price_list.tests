@@ -43,7 +43,7 @@ test "a product is handed over as soon as the next begins" {
 
 test "columns are found in any order and case, and the others are dropped" {
   text = "\u{feff}Cost_CNY,备注, SKU ,,name,MOQ,from_units,\r\n8.5,秘密,\u{3000}A ,x,线,,10,y\r\n"
-  expect listings(text)[0].rows[0].cells == ["A", "线", "", "10", "8.5", "", "", "", "", ""]
+  expect listings(text)[0].rows[0].cells == ["A", "线", "", "10", "8.5", "", "", "", "", "", ""]
 }
 
 test "empty rows and notes are passed over" {
@@ -72,12 +72,12 @@ test "a second header is refused even if it lacks columns, but a row may hold a 
 
 test "rows that stray quotation marks have joined are refused, whichever the column" {
   columns = Column.all.map(column => Text(column.name)) + ["notes"]
-  var first = "A,a,1,1,9,1,1,1,1,1,x".split(',').map(cell => Text(cell))
-  var last = "B,b,1,1,9,1,1,1,1,1,y".split(',').map(cell => Text(cell))
-  at = each(0..11)
+  var first = "A,a,1,1,9,1,1,1,1,1,1,x".split(',').map(cell => Text(cell))
+  var last = "B,b,1,1,9,1,1,1,1,1,1,y".split(',').map(cell => Text(cell))
+  at = each(0..12)
   first[at] = "\"{first[at]}"
   last[at] = "{last[at]}\""
-  between = each("", "\n", ",,,5,8,,,,,,\n")
+  between = each("", "\n", ",,,5,8,,,,,,,\n")
   expect refusal("{columns.join(",")}\n{first.join(",")}\n{between}{last.join(",")}")
     .starts_with("2: the cell in column {at + 1} seems to hold other rows")
 }

@@ -1,6 +1,6 @@
 // Turns one product's factory costs into the tiers that a buyer is quoted.
 import ./costing {
-  Carton, Count, Margin, Order, Positive, Price, Route, keeps_margin, lowest_price,
+  Carton, Count, Margin, Order, Percent, Positive, Price, Route, keeps_margin, lowest_price,
 }
 import ./rounding { Bands, is_customary }
 import ./tiers { Tier, gets_cheaper }
@@ -13,10 +13,10 @@ pub type Breaks = List<Break>
   where it.size > 0, every i in 1..it.size { it[i - 1].quantity < it[i].quantity }
 
 // `min_order` is in units.
-pub data Product { min_order: Count, breaks: Breaks, carton: Carton }
+pub data Product { min_order: Count, breaks: Breaks, carton: Carton, rebate: Percent }
 
 pub fn Product.order(self, cartons: Count, factory: Break) -> Order {
-  Order { cartons, carton: @carton, cost: factory.cost }
+  Order { cartons, carton: @carton, cost: factory.cost, rebate: @rebate }
 }
 
 // The first quantity at which the factory's cost goes up, if there is one.

@@ -5,7 +5,14 @@ const box = Carton { units: 48, kg: 12, length_cm: 50, width_cm: 40, height_cm: 
 
 // With these, a price is the cost, rounded up to a tenth.
 const at_cost = Terms {
-  route: Route { exchange_rate: 1, per_kg: 0, per_cbm: 0, min_freight: 0, shipment_cny: 0 },
+  route: Route {
+    exchange_rate: 1,
+    per_kg: 0,
+    per_cbm: 0,
+    min_freight: 0,
+    shipment_cny: 0,
+    vat: 13,
+  },
   margin: 0,
   min_margin: 0,
   bands: [Band { step: 0.1 }],
@@ -13,7 +20,8 @@ const at_cost = Terms {
 
 fn quoted(min_order: Count, costs: [(Count, Positive)], terms: Terms = at_cost) -> List<Text> {
   breaks = costs.map(((quantity, cost)) => Break { quantity, cost })
-  found = quote(Product { min_order, breaks, carton: box }, terms) else panic("too large")
+  found =
+    quote(Product { min_order, breaks, carton: box, rebate: 0 }, terms) else panic("too large")
   found.map(tier => "{tier.cartons} at {tier.price.text().without_trailing_zeros()}")
 }
 
@@ -62,6 +70,8 @@ data World {
   per_cbm: Some,
   min_freight: Some,
   shipment: Some,
+  rebate: Some,
+  unrefunded_vat: Some,
   rate: Few,
   min_margin: Some,
   extra_margin: Some,
@@ -83,8 +93,10 @@ fn World.costs(self) -> List<(Int, Int)> {
 fn World.needed(self, cartons: Int, yuan: Int, margin: Int) -> Int {
   units = cartons * @per_carton
   freight = max(cartons * max(@kg * @per_kg, @cbm * @per_cbm), 20 * @min_freight)
-  outlay_in_yuan = yuan * units + freight * @rate + @shipment
-  (outlay_in_yuan * 1_000_000).ceil_div(units * @rate * (100 - margin))
+  gross = 100 + @rebate + @unrefunded_vat
+  paid_in_yuan = yuan * units + freight * @rate + @shipment
+  outlay = paid_in_yuan * gross - yuan * units * @rebate
+  (outlay * 1_000_000).ceil_div(gross * units * @rate * (100 - margin))
 }
 
 // Prices are multiples of 0.25 below `coarse_from`, and then end in .49 or .99.
@@ -141,6 +153,7 @@ test "a quote matches a model that prices every order" (world: World) {
       width_cm: 200,
       height_cm: 50,
     },
+    rebate: Figure(world.rebate),
   }
 
   terms = Terms {
@@ -150,6 +163,7 @@ test "a quote matches a model that prices every order" (world: World) {
       per_cbm: Figure(world.per_cbm),
       min_freight: Figure(20 * world.min_freight),
       shipment_cny: Figure(world.shipment),
+      vat: Figure(world.rebate + world.unrefunded_vat),
     },
     margin: Figure(world.min_margin + world.extra_margin),
     min_margin: Figure(world.min_margin),

@@ -1,5 +1,5 @@
 // Checks one product's rows, and reads their numbers.
-import ./costing { Carton, Count, Figure, Positive }
+import ./costing { Carton, Count, Figure, Percent, Positive }
 import ./price_list { Column, Listing, Row }
 import ./pricing { Break, Product }
 
@@ -62,6 +62,16 @@ pub spec fn lists_min_order(listing: Listing, min_order: Int) -> Bool {
     and if first.cell(:moq) == "" { min_order == 1 } else { has_count(first, :moq, min_order) }
 }
 
+pub spec fn lists_rebate(listing: Listing, rebate: Percent) -> Bool {
+  first = listing.rows[0]
+  agrees(listing, :rebate_percent)
+    and if first.cell(:rebate_percent) == "" {
+      rebate == 0
+    } else {
+      has_figure(first, :rebate_percent, rebate)
+    }
+}
+
 // Says whether `carton` is the buyer's, or else the one that all of the rows agree on.
 pub spec fn ships_in(listing: Listing, buyers_carton: Carton?, carton: Carton) -> Bool {
   if buyers_carton is some(chosen) { return carton == chosen }
@@ -84,6 +94,11 @@ spec fn is_figure(row: Row, column: Column) -> Bool {
   Figure.read(row.cell(column)) is some(number) and number > 0
 }
 
+spec fn has_good_rebate(row: Row, vat: Percent) -> Bool {
+  row.cell(:rebate_percent) == ""
+    or (Figure.read(row.cell(:rebate_percent)) is some(number) and 0 <= number <= vat)
+}
+
 spec fn has_good_breaks(rows: [Row]) -> Bool {
   every i in 0..rows.size {
     is_count(rows[i], :from_units) and is_figure(rows[i], :cost_cny) and every j in 0..i {
@@ -101,33 +116,37 @@ spec fn has_good_carton(listing: Listing) -> Bool {
     and is_figure(first, :carton_height_cm)
 }
 
-pub spec fn is_well_filled(listing: Listing, buyers_carton: Carton?) -> Bool {
+pub spec fn is_well_filled(listing: Listing, buyers_carton: Carton?, vat: Percent) -> Bool {
   first = listing.rows[0]
   listing.sku() != ""
     and agrees(listing, :name)
     and agrees(listing, :moq)
+    and agrees(listing, :rebate_percent)
     and agrees_on_carton(listing)
     and (first.cell(:moq) == "" or is_count(first, :moq))
+    and has_good_rebate(first, vat)
     and has_good_breaks(listing.rows)
     and (buyers_carton is not none or has_good_carton(listing))
 }
 
 // If the buyer has a carton for this product, the factory's may be incomplete.
-pub fn parse(listing: Listing, buyers_carton: Carton?) -> Product {
-  claim succeeds == is_well_filled(listing, buyers_carton)
+pub fn parse(listing: Listing, buyers_carton: Carton?, vat: Percent) -> Product {
+  claim succeeds == is_well_filled(listing, buyers_carton, vat)
   claim if succeeds { lists_breaks(listing, result.breaks) }
   claim if succeeds { lists_min_order(listing, result.min_order) }
   claim if succeeds { ships_in(listing, buyers_carton, result.carton) }
+  claim if succeeds { lists_rebate(listing, result.rebate) }
 
   first = listing.rows[0]
   if listing.sku().is_empty() { fail Refusal { line: first.line, reason: "sku is blank" } }
 
-  check_agreement(listing, [:name, :moq])
+  check_agreement(listing, [:name, :moq, :rebate_percent])
   check_agreement(listing, carton_columns)
   Product {
     min_order: if first.cell(:moq).is_empty() { 1 } else { read_count(first, :moq) },
     breaks: read_breaks(listing),
     carton: buyers_carton else read_carton(listing),
+    rebate: read_rebate(first, vat),
   }
 }
 
@@ -201,6 +220,15 @@ fn read_figure(row: Row, column: Column) -> Positive {
     column,
     "a number above 0 and up to 9 billion, with at most 9 places, such as 8.5",
   )
+}
+
+// We can't get back more VAT than we paid.
+fn read_rebate(row: Row, vat: Percent) -> Percent {
+  cell = row.cell(:rebate_percent)
+  if cell.is_empty() { return 0 }
+  if Figure.read(cell) is some(number) and 0 <= number <= vat { return number }
+  limit = vat.text().without_trailing_zeros()
+  fail bad_cell(row, :rebate_percent, "a number from 0 to vat_percent, which is {limit}")
 }
 
 fn bad_cell(row: Row, column: Column, expected: Str) -> Refusal {

@@ -2,11 +2,13 @@ import ./price_list { Reader }
 
 const box = Carton { units: 48, kg: 12.5, length_cm: 50, width_cm: 40, height_cm: 30 }
 
+// The header has as many of the columns as the first row has cells.
 fn product_of(rows: [Str], buyers_carton: Carton? = none) -> Product {
+  columns = Column.all.first_items(rows[0].count(",") + 1)
   var reader = Reader.new()
-  _ = reader.add_line(Column.all.map(column => column.name).join(","))
+  _ = reader.add_line(columns.map(column => column.name).join(","))
   for row in rows { _ = reader.add_line(row) }
-  parse(reader.finish() else panic("there's a product"), buyers_carton)
+  parse(reader.finish() else panic("there's a product"), buyers_carton, 13)
 }
 
 fn refusal(rows: [Str]) -> Text {
@@ -23,7 +25,7 @@ test "breaks are sorted, and later rows may repeat the details or not" {
     Break { quantity: 1000, cost: 8 },
   ]
   expect product_of([good, ",,,1000.0,8,,,,,", "A,Lamp,200,50,10,48,12.5,50,40,30"])
-    == Product { min_order: 200, breaks, carton: box }
+    == Product { min_order: 200, breaks, carton: box, rebate: 0 }
 }
 
 test "a blank minimum order leaves it to the first break" {
@@ -57,4 +59,18 @@ test "a number is never guessed at or rounded" {
     == "3: from_units must be a whole number above 0, such as 1000"
   cost = each("0", "-8", "¥8", `"8,5"`, "8.0000000001", "10000000000", "NaN")
   expect refusal([good, ",,,500,{cost},,,,,"]).starts_with("3: cost_cny must be a number above 0")
+}
+
+test "a rebate is on the first row, and is 0 if it's blank" {
+  expect product_of(["{good},9.5", ",,,500,8,,,,,,{each("", "9.5")}"]).rebate == 9.5
+  expect product_of(["{good},13"]).rebate == 13
+  expect product_of(["{good},{each("", "0")}"]).rebate == 0
+  (first, later) = each(("9", "5"), ("9", "9.0"), ("", "9"), ("", "0"))
+  expect refusal(["{good},{first}", ",,,500,8,,,,,,{later}"])
+    == "3: rebate_percent differs from line 2"
+}
+
+test "a rebate is a plain number, and no more than the VAT" {
+  expect refusal(["{good},{each("-1", "13.000000001", "100", "9%", "ask", "0.0000000001")}"])
+    == "2: rebate_percent must be a number from 0 to vat_percent, which is 13"
 }

@@ -1,10 +1,10 @@
 // Rules 1 to 4 of NOTES.md, said of the cells in the factory's list and not of what the code made
 // of them. Nothing here runs.
 import ./buyers { Buyer }
-import ./costing { Carton, Count, Order, keeps_margin }
+import ./costing { Carton, Count, Order, Percent, keeps_margin }
 import ./price_list { Column, Listing }
 import ./pricing { Break, Breaks, Product, Terms, is_charged }
-import ./products { agrees, has_break, has_count, lists_breaks, ships_in }
+import ./products { agrees, has_break, has_count, lists_breaks, lists_rebate, ships_in }
 import ./rounding { is_customary }
 import ./sheet { Offer }
 import ./tiers { Tier, gets_cheaper }
@@ -21,7 +21,11 @@ pub spec fn keeps_rules(offer: Offer, listing: Listing, buyer: Buyer) -> Bool {
     and any carton: Carton {
       ships_in(listing, buyer.cartons.get(listing.sku()), carton)
         and carton.units == offer.carton_units
-        and every tier in offer.tiers { never_loses(tier, listing, carton, buyer.terms) }
+        and any rebate: Percent {
+          lists_rebate(listing, rebate) and every tier in offer.tiers {
+            never_loses(tier, listing, carton, rebate, buyer.terms)
+          }
+        }
     }
 }
 
@@ -57,11 +61,17 @@ pub spec fn is_listed_for(listing: Listing, factory: Break, units: Int) -> Bool 
 }
 
 // No order of whole cartons, from the tier's start up, loses the minimum margin at its price.
-pub spec fn never_loses(tier: Tier, listing: Listing, carton: Carton, terms: Terms) -> Bool {
+pub spec fn never_loses(
+  tier: Tier,
+  listing: Listing,
+  carton: Carton,
+  rebate: Percent,
+  terms: Terms,
+) -> Bool {
   every cartons: Count {
     every factory: Break {
       if cartons >= tier.cartons and is_listed_for(listing, factory, cartons * carton.units) {
-        order = Order { cartons, carton, cost: factory.cost }
+        order = Order { cartons, carton, cost: factory.cost, rebate }
         keeps_margin(tier.price.units, order, terms.route, terms.min_margin)
       }
     }
@@ -73,7 +83,9 @@ pub spec fn never_loses(tier: Tier, listing: Listing, carton: Carton, terms: Ter
 pub proof fn quote_never_loses(listing: Listing, product: Product, terms: Terms) {
   require lists_breaks(listing, product.breaks)
   claim if pricing.quote(product, terms) is some(quoted) {
-    every tier in quoted { never_loses(tier, listing, product.carton, terms) }
+    every tier in quoted {
+      never_loses(tier, listing, product.carton, product.rebate, terms)
+    }
   }
 
   breaks = product.breaks

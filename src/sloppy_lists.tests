@@ -5,19 +5,19 @@ const note = "\"SECRET, ask Chen{cell_break}or Li\""
 
 // The example's buyer has a carton for PB-310.
 const good_rows = [
-  "sku,name,moq,from_units,cost_cny,carton_units,carton_kg,carton_length_cm,carton_width_cm,carton_height_cm,notes",
-  "A,Cable,500,500,3.2,240,9.6,45,35,30,SECRET",
-  ",,,5000,2.85,,,,,,",
-  ",,,1000,3.9,,,,,,SECRET",
-  "B,Lamp,100,50,41,12,10.8,62,48,40,",
-  "B,Lamp,100,500,38.5,12,10.8,62,48,40,SECRET",
-  "PB-310,Power bank,,200,152,40,17.2,40,30,22,SECRET",
-  ",,,1000,145,,,,,,",
-  "D,Fan,1,1,60,4,8,50,50,40,SECRET",
+  "sku,name,moq,from_units,cost_cny,carton_units,carton_kg,carton_length_cm,carton_width_cm,carton_height_cm,rebate_percent,notes",
+  "A,Cable,500,500,3.2,240,9.6,45,35,30,13,SECRET",
+  ",,,5000,2.85,,,,,,,",
+  ",,,1000,3.9,,,,,,,SECRET",
+  "B,Lamp,100,50,41,12,10.8,62,48,40,9,",
+  "B,Lamp,100,500,38.5,12,10.8,62,48,40,9,SECRET",
+  "PB-310,Power bank,,200,152,40,17.2,40,30,22,,SECRET",
+  ",,,1000,145,,,,,,,",
+  "D,Fan,1,1,60,4,8,50,50,40,0,SECRET",
 ]
 
 const fillings = ["", " ", "0", "-1", "7", " 500 ", "2.5", "1e2", "ask", "¥8", `"1,000"`, "A", "B"]
-const note_column = 10
+const note_column = 11
 
 // What a cell in quotation marks may hold. None of these looks enough like rows to stop a run.
 pub table Quoted | text: Str {
@@ -108,11 +108,11 @@ pub fn with_second_header(
 
 // None of these has a quantity or a cost. The last two are skipped.
 table Remark | row: Str {
-  bare       | "by air from here,,,,,,,,,,"
-  spaced     | " 空运 ,,, ,\u{3000},,,,,,"
-  worded     | "Remark,new mould from here,,,,,,,,,SECRET"
-  detailed   | "New carton,,500,,,24,9,45,35,30,"
-  note       | ",,,,,,,,,,ask Chen"
+  bare       | "by air from here,,,,,,,,,,,"
+  spaced     | " 空运 ,,, ,\u{3000},,,,,,,"
+  worded     | "Remark,new mould from here,,,,,,,,,,SECRET"
+  detailed   | "New carton,,500,,,24,9,45,35,30,9,"
+  note       | ",,,,,,,,,,,ask Chen"
   empty_line | ""
 }
 
