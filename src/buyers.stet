@@ -1,7 +1,7 @@
 // Reads the JSON file that holds one buyer's terms.
 import json { Json }
 import unicode
-import ./costing { Carton, Charge, Margin, Percent, Positive, Route }
+import ./costing { Carton, Charge, Count, Margin, Percent, Positive, Route }
 import ./pricing { Terms }
 import ./rounding { Band, Bands }
 
@@ -24,6 +24,7 @@ data BuyerFile {
   margin_percent: Margin,
   min_margin_percent: Margin?,
   rounding: Bands = [Band { step: 0.01 }],
+  extra_tiers: List<Count> = [],
   cartons: Map<Text, Carton> = Map(),
 }
   where (min_margin_percent else margin_percent) <= margin_percent,
@@ -50,6 +51,7 @@ spec fn has_settings(buyer: Buyer, file: BuyerFile) -> Bool {
     and terms.margin == file.margin_percent
     and terms.min_margin == (file.min_margin_percent else file.margin_percent)
     and terms.bands == file.rounding
+    and (every count: Count { terms.extra_tiers.has(count) == file.extra_tiers.has(count) })
     and has_cartons(buyer.cartons, file.cartons)
 }
 
@@ -78,11 +80,14 @@ pub fn parse(source: [u8]) -> Buyer {
     vat: file.vat_percent,
   }
 
+  var extra_tiers = file.extra_tiers.sorted()
+  extra_tiers.dedup()
   terms = Terms {
     route,
     margin: file.margin_percent,
     min_margin: file.min_margin_percent else file.margin_percent,
     bands: file.rounding,
+    extra_tiers,
   }
 
   Buyer { currency: file.currency, terms, cartons: trim_skus(file.cartons) }

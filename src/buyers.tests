@@ -76,6 +76,15 @@ test "VAT may be from 0 to just under 100" {
     == `"vat_percent": must be at least 0 and less than 100`
 }
 
+test "extra tiers are whole numbers of cartons, in any order" {
+  expect parse("\{{required}, \"extra_tiers\": [50, 1, 20, 50]}").terms.extra_tiers == [1, 20, 50]
+  expect refusal("{required}, \"extra_tiers\": []") == "accepted"
+  expect refusal("{required}, \"extra_tiers\": [5, {each(0, -1)}]")
+    == `"extra_tiers[1]": must be at least 1`
+  expect refusal("{required}, \"extra_tiers\": {each("5", "[2.5]", "[null]", "[1e30]")}")
+    .starts_with(`"extra_tiers`)
+}
+
 test "rounding rules that leave a price in doubt are refused" {
   expect refusal(required + `, "rounding": []`) == `"rounding": must begin with a band from 0`
   expect refusal(required + `, "rounding": [{"from": 1, "step": 1}]`)

@@ -289,6 +289,40 @@ test "each tier pays for its shipment and the forwarder's minimum" with scenario
   })
 }
 
+test "a buyer's extra tiers pass the savings on" with scenarios {
+  with_tool(() => {
+    write_buyer(order_fees + `, "extra_tiers": [50, 5, 20, 200, 20, 201, 100]`)
+    expect run_command("order.json", input: full_header + lamp_rows) == CommandResult {
+      stdout: quote_header + """
+        A,Lamp,10,10,100,9.38,USD
+        A,Lamp,10,20,200,8.44,USD
+        A,Lamp,10,50,500,8.07,USD
+        A,Lamp,10,100,1000,6.69,USD
+        A,Lamp,10,200,2000,6.63,USD
+
+        """,
+    }
+  })
+}
+
+const rising_terms = order_fees + `
+  , "min_margin_percent": 18, "extra_tiers": [2, 25, 40],
+  "rounding": [{"step": 1, "endings": [0.49, 0.99]}],
+  "cartons": {"A": {"units": 20, "kg": 8, "length_cm": 40, "width_cm": 30, "height_cm": 20}}
+  `
+
+const rising_rows = "A,Lamp,70,10,42,10,5,40,30,20,\n,,,990,44.8,,,,,,\n"
+
+test "extra tiers count the buyer's cartons, and allow for a cost that rises" with scenarios {
+  with_tool(() => {
+    write_buyer(rising_terms)
+    expect run_command("order.json", input: full_header + rising_rows) == CommandResult {
+      stdout: quote_header + "A,Lamp,20,4,80,9.99,USD\nA,Lamp,20,25,500,8.49,USD\n",
+      stderr: "export-quote: line 2: warning: the cost of \"A\" rises at 990 units, which may raise the price of smaller orders too\n",
+    }
+  })
+}
+
 const rebate_header = full_header.replace("notes", "rebate_percent")
 
 test "a rebate lowers the price" with scenarios {

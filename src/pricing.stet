@@ -28,9 +28,15 @@ pub fn Product.first_rise(self) -> Count? {
   none
 }
 
-// A price aims at `margin`, and rounding may take it down as far as `min_margin`.
-pub data Terms { route: Route, margin: Margin, min_margin: Margin, bands: Bands }
-  where min_margin <= margin
+// A price aims at `margin`, and rounding may take it down as far as `min_margin`. A tier may
+// start at each of the carton counts in `extra_tiers`, as well as at the factory's breaks.
+pub data Terms {
+  route: Route,
+  margin: Margin,
+  min_margin: Margin,
+  bands: Bands,
+  extra_tiers: List<Count> = [],
+} where min_margin <= margin, extra_tiers.is_sorted()
 
 // Says whether the factory charges `breaks[at]` for an order of this many units.
 pub spec fn is_charged(breaks: Breaks, at: Int, units: Int) -> Bool {
@@ -78,46 +84,50 @@ pub fn quote(product: Product, terms: Terms) -> List<Tier>? {
     every tier in quoted { is_customary(tier.price, terms.bands) }
   }
 
-  drafts = try draft_tiers(product, terms)
-  merged = tiers.merge(drafts)
+  tiers.merge(try draft_tiers(starts(product, terms.extra_tiers), terms))
+}
 
-  // Whichever break the factory charges for an order, merging didn't go below that break's draft.
-  prove every tier in merged {
-    every cartons: Count {
-      every at in 0..product.breaks.size {
-        if cartons >= tier.cartons
-            and is_charged(product.breaks, at, cartons * product.carton.units) {
-          tiers.applies_from(drafts, at, tier.cartons) and tier.price >= drafts[at].price
-        }
-      }
+// The orders at which a tier may start, from the smallest up. Each break has one, even if the next
+// lands on the same carton.
+fn starts(product: Product, extra_tiers: [Count]) -> List<Order> {
+  var orders = List<Order>(), next_extra = 0
+  for at, factory in product.breaks {
+    first = product.first_carton(at)
+    orders.push(product.order(first, factory))
+    while extra_tiers.get(next_extra) is some(cartons)
+        and (at + 1 == product.breaks.size or cartons < product.first_carton(at + 1)) {
+      if cartons > first { orders.push(product.order(cartons, factory)) }
+      next_extra += 1
     }
   }
 
-  merged
+  orders
 }
 
-// Gives each break a tier of its own.
-fn draft_tiers(product: Product, terms: Terms) -> List<Tier>? {
+// Gives each start a tier of its own.
+fn draft_tiers(orders: [Order], terms: Terms) -> List<Tier>? {
   claim if result is some(drafts) {
-    drafts.size == product.breaks.size
-      and every at in 0..drafts.size { is_draft(drafts[at], product.breaks[at], product, terms) }
+    drafts.size == orders.size
+      and every at in 0..drafts.size { is_draft(drafts[at], orders[at], terms) }
   }
 
   var drafts = List<Tier>()
-  for factory in product.breaks {
-    cartons = cartons_for(max(factory.quantity, product.min_order), product.carton)
-    drafts.push(Tier { cartons, price: try unit_price(product.order(cartons, factory), terms) })
+  for order in orders {
+    drafts.push(Tier { cartons: order.cartons, price: try unit_price(order, terms) })
   }
 
   drafts
 }
 
-spec fn is_draft(draft: Tier, factory: Break, product: Product, terms: Terms) -> Bool {
-  units = product.carton.units
-  order = product.order(draft.cartons, factory)
-  (draft.cartons - 1) * units < max(factory.quantity, product.min_order) <= draft.cartons * units
+spec fn is_draft(draft: Tier, order: Order, terms: Terms) -> Bool {
+  draft.cartons == order.cartons
     and keeps_margin(draft.price.units, order, terms.route, terms.min_margin)
     and is_customary(draft.price, terms.bands)
+}
+
+// The fewest cartons that reach both `breaks[at]` and the minimum order.
+fn Product.first_carton(self, at: Int) -> Count {
+  cartons_for(max(@breaks[at].quantity, @min_order), @carton)
 }
 
 // The fewest cartons that hold `quantity` units.

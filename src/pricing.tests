@@ -50,6 +50,17 @@ test "each start bears the whole shipment, so breaks with one cost get different
   expect quoted(1, [(48, 8), (96, 8), (960, 8.5)], terms) == ["1 at 10", "2 at 9", "20 at 8.6"]
 }
 
+test "an extra tier starts above the smallest order, and only if it's cheaper" {
+  route = Route { ..at_cost.route, shipment_cny: 96 }
+  terms = Terms { ..at_cost, route, extra_tiers: [1, 2, 4, 10, 20, 21, Int.max_value()] }
+  expect quoted(96, [(1, 8), (480, 7)], terms) == ["2 at 9", "4 at 8.5", "10 at 7.2", "20 at 7.1"]
+}
+
+test "an extra tier is raised to the price of a dearer break after it" {
+  terms = Terms { ..at_cost, route: Route { ..at_cost.route, shipment_cny: 96 }, extra_tiers: [4] }
+  expect quoted(1, [(48, 8), (480, 9)], terms) == ["1 at 10", "4 at 9.2"]
+}
+
 test "the largest quantity doesn't overflow" {
   expect quoted(Int.max_value(), [(1, 8)]) == ["192153584101141163 at 8"]
 }
@@ -57,12 +68,14 @@ test "the largest quantity doesn't overflow" {
 // A small world in whole numbers, for a model that tries every price for every order.
 type Few = Int where 1 <= it <= 12
 type Some = Int where 0 <= it <= 40
+type Cartons = Int where 1 <= it <= 61
 data Rise { units: Few, yuan: Few }
 
 data World {
   min_order: Few,
   first: Rise,
   others: [Rise?; 4],
+  extra_tiers: [Cartons?; 4],
   per_carton: Few,
   kg: Few,
   cbm: Few,
@@ -129,7 +142,9 @@ fn World.expected(self) -> List<(Int, Int)> {
   var orders = List<(Int, Int)>()
   for cartons in 1..=61 {
     cost = @cost_for(cartons) else continue
-    if @cost_for(cartons - 1) != cost { orders.push((cartons, @price_for(cartons, cost.1))) }
+    if @cost_for(cartons - 1) != cost or @extra_tiers.any(extra => extra == cartons) {
+      orders.push((cartons, @price_for(cartons, cost.1)))
+    }
   }
 
   var changes = List<(Int, Int)>()
@@ -171,6 +186,7 @@ test "a quote matches a model that prices every order" (world: World) {
       Band { step: 0.25 },
       Band { from: Money(world.coarse_from), step: 1, endings: [0.49, 0.99] },
     ],
+    extra_tiers: world.extra_tiers.filter_map(extra => Count.of(try extra)).sorted(),
   }
 
   found = quote(product, terms) else panic("these prices are small")
