@@ -77,18 +77,23 @@ spec fn fineness(route: Route) -> Int {
 // 100 + the VAT, in billionths.
 spec fn with_vat(route: Route) -> Int { 100_000_000_000 + route.vat.units }
 
-spec fn takings(price: Int, order: Order, route: Route) -> Int {
+pub spec fn cent(route: Route) -> Int {
+  e9 = 1_000_000_000
+  fineness(route) * e9 * e9 * e9 * e9 * 10_000
+}
+
+pub spec fn takings(price: Int, order: Order, route: Route) -> Int {
   e9 = 1_000_000_000
   price * order.cartons * order.carton.units * fineness(route) * e9 * e9 * e9 * e9 * 100
 }
 
-spec fn outlay(order: Order, route: Route) -> Int {
+pub spec fn outlay(order: Order, route: Route) -> Int {
   goods_cost(order, route) - rebate_due(order) + freight_charge(order, route) + shipment_fee(route)
 }
 
-spec fn goods_cost(order: Order, route: Route) -> Int { invoiced(order) * with_vat(route) }
+pub spec fn goods_cost(order: Order, route: Route) -> Int { invoiced(order) * with_vat(route) }
 
-spec fn rebate_due(order: Order) -> Int { invoiced(order) * order.rebate.units }
+pub spec fn rebate_due(order: Order) -> Int { invoiced(order) * order.rebate.units }
 
 // What the factory charges for the order, in 10^-51 yuan.
 spec fn invoiced(order: Order) -> Int {
@@ -96,14 +101,14 @@ spec fn invoiced(order: Order) -> Int {
   order.cartons * order.carton.units * order.cost.units * e9 * e9 * e9 * e9 * 1_000_000
 }
 
-spec fn freight_charge(order: Order, route: Route) -> Int {
+pub spec fn freight_charge(order: Order, route: Route) -> Int {
   e9 = 1_000_000_000
   each_carton = max(charge_by_weight(order.carton, route), charge_by_volume(order.carton, route))
   least = route.min_freight.units * e9 * e9 * e9 * 1_000_000
   max(order.cartons * each_carton, least) * fineness(route)
 }
 
-spec fn shipment_fee(route: Route) -> Int {
+pub spec fn shipment_fee(route: Route) -> Int {
   e9 = 1_000_000_000
   route.shipment_cny.units * e9 * e9 * e9 * e9 * 1_000_000 * with_vat(route)
 }
@@ -127,6 +132,14 @@ pub spec fn are_costs_of(costs: Costs, order: Order, route: Route) -> Bool {
     and costs.freight.value() == freight_charge(order, route)
     and costs.shipment.value() == shipment_fee(route)
     and costs.takings_per_step.value() == takings(1, order, route)
+}
+
+// How many parts make a hundredth of the buyer's currency.
+pub fn Route.parts_per_cent(self) -> Integer {
+  claim result.value() == cent(self)
+
+  scale = whole(@exchange_rate).mul_int(100 * figure_scale + @vat.units)
+  scale.mul_int(two_scales).mul_int(two_scales).mul_int(10_000)
 }
 
 pub fn Order.costs(self, route: Route) -> Costs {

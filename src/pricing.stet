@@ -19,6 +19,17 @@ pub fn Product.order(self, cartons: Count, factory: Break) -> Order {
   Order { cartons, carton: @carton, cost: factory.cost, rebate: @rebate }
 }
 
+// The break that the factory charges for an order.
+pub fn Product.break_for(self, cartons: Count) -> Break {
+  require i128(cartons) * @carton.units >= @breaks[0].quantity
+  claim any at in 0..@breaks.size {
+    @breaks[at] == result and is_charged(@breaks, at, cartons * @carton.units)
+  }
+
+  units = i128(cartons) * @carton.units
+  @breaks[@breaks.partition_point(factory => factory.quantity <= units) - 1]
+}
+
 // The first quantity at which the factory's cost goes up, if there is one.
 pub fn Product.first_rise(self) -> Count? {
   for at in 1..@breaks.size {

@@ -61,6 +61,17 @@ test "an extra tier is raised to the price of a dearer break after it" {
   expect quoted(1, [(48, 8), (480, 9)], terms) == ["1 at 10", "4 at 9.2"]
 }
 
+test "an order is charged the largest break that it reaches" {
+  breaks = [
+    Break { quantity: 1, cost: 9 },
+    Break { quantity: 96, cost: 8 },
+    Break { quantity: 97, cost: 7 },
+  ]
+  product = Product { min_order: 1, breaks, carton: box, rebate: 0 }
+  (cartons, at) = each((1, 0), (2, 1), (3, 2), (Int.max_value(), 2))
+  expect product.break_for(cartons) == breaks[at]
+}
+
 test "the largest quantity doesn't overflow" {
   expect quoted(Int.max_value(), [(1, 8)]) == ["192153584101141163 at 8"]
 }
