@@ -28,27 +28,45 @@ pub spec fn Sheet.shows(self, text: [u8], offer: Offer) -> Bool {
 }
 
 spec fn Sheet.shows_tier(self, cells: [List<u8>], offer: Offer, tier: Tier) -> Bool {
-  price = price_text(tier.price, @places)
   cells.size == 7
+    and reads_as(cells[2], "{offer.carton_units}")
+    and @names_tier(cells, 3, offer, tier)
+}
+
+// Says whether `cells` begin with the product, and have the tier's start and price from `at` on.
+pub spec fn Sheet.names_tier(self, cells: [List<u8>], at: Int, offer: Offer, tier: Tier) -> Bool {
+  price = price_text(tier.price, @places)
+  2 <= at <= cells.size - 4
     and reads_as(cells[0], offer.sku)
     and reads_as(cells[1], offer.name)
-    and reads_as(cells[2], "{offer.carton_units}")
-    and reads_as(cells[3], "{tier.cartons}")
-    and reads_as(cells[4], "{i128(tier.cartons) * offer.carton_units}")
-    and reads_as(cells[5], price)
+    and reads_as(cells[at], "{tier.cartons}")
+    and reads_as(cells[at + 1], "{i128(tier.cartons) * offer.carton_units}")
+    and reads_as(cells[at + 2], price)
     and spells(price, tier.price)
-    and reads_as(cells[6], @currency)
+    and reads_as(cells[at + 3], @currency)
 }
 
 // That is, apart from any ' that stops a spreadsheet from running the cell or changing it.
-spec fn reads_as(cell: [u8], text: Str) -> Bool { csv.reads_back_as(cell, text, true) }
+pub spec fn reads_as(cell: [u8], text: Str) -> Bool { csv.reads_back_as(cell, text, true) }
 
 pub fn Sheet.rows(self, offer: Offer) -> Text {
   claim @shows(result, offer)
 
+  to_csv(offer, offer.tiers.map(tier => @cells(offer, tier)))
+}
+
+// Writes rows that begin with the offer's SKU and name.
+pub fn to_csv(offer: Offer, rows: [List<Text>]) -> Text {
+  proved require every row in rows { row.size == rows[0].size and row.size >= 2 }
+  claim csv.is_table(result, ',', system.no_limit)
+  claim csv.table_of(result, ',').size == rows.size and every at in 0..rows.size {
+    found = csv.table_of(result, ',')[at]
+    found.size == rows[at].size
+      and every column in 0..rows[at].size { reads_as(found[column], rows[at][column]) }
+  }
+
   formats = [format_for(offer.sku), format_for(offer.name)]
   var writer = csv.Writer.for_people(',', formats, line_ending: :lf)
-  rows = offer.tiers.map(tier => cells_for(offer, tier, @currency, @places))
   for at, row in rows {
     invariant writer.escapes_formulas() and writer.separator_byte() == ','
     invariant csv.is_written_table(writer.pending_text(), rows[..at], ',', true)
@@ -75,15 +93,15 @@ fn format_for(cell: Str) -> csv.ColumnFormat {
   if word.size >= 3 and months.any(month => month.starts_with(word)) { :codes } else { :words }
 }
 
-fn cells_for(offer: Offer, tier: Tier, currency: Str, places: Int) -> List<Text> {
+pub fn Sheet.cells(self, offer: Offer, tier: Tier) -> List<Text> {
   [
     offer.sku,
     offer.name,
     "{offer.carton_units}",
     "{tier.cartons}",
     "{i128(tier.cartons) * offer.carton_units}",
-    price_text(tier.price, places),
-    currency,
+    price_text(tier.price, @places),
+    @currency,
   ]
 }
 
