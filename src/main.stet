@@ -1,12 +1,15 @@
-// export-quote BUYER [PRICE_LIST] [-o FILE]
+// export-quote BUYER [PRICE_LIST] [-o FILE [--costing FILE]]
 //
 // Reads a factory's price list a product at a time, and prints a quote on the buyer's terms.
 import cli
+import file_changes
+import file_details
 import io
 import system
 import ./buyers { Buyer }
+import ./costing_sheet
 import ./price_list { Listing, Unreadable }
-import ./pricing
+import ./pricing { Product }
 import ./products { Refusal }
 import ./rules
 import ./sheet { Offer, Sheet }
@@ -19,17 +22,25 @@ data Options {
   buyer: cli.File,        // the buyer's terms, as JSON
   price_list: cli.File?,  // the factory's list, as CSV, or else standard input
   out: cli.File?,         // save the quote here for Excel, only if it's finished
-}
+  costing: cli.File?,     // also save what each tier earns, for our staff only
+} where costing is none or out is not none, "--costing needs -o"
 
 Options is cli.Cli {
-  buyer as "BUYER", price_list as "PRICE_LIST", out as "-o --out"
+  buyer as "BUYER", price_list as "PRICE_LIST", out as "-o --out", costing as "--costing"
 }
 
 const products_left_out: u8 = 1
 const no_usable_quote: u8 = 2
 
-fn offer_for(listing: Listing, buyer: Buyer) -> Offer {
-  claim if succeeds { rules.keeps_rules(result, listing, buyer) }
+// Without this, Excel garbles any name that isn't in ASCII.
+const byte_order_mark = "\u{feff}"
+
+// `product` has the costs behind the offer, so only the costing sheet is given it.
+data Priced { offer: Offer, product: Product }
+
+fn offer_for(listing: Listing, buyer: Buyer) -> Priced {
+  claim if succeeds { rules.keeps_rules(result.offer, listing, buyer) }
+  claim if succeeds { rules.lists_product(listing, buyer, result.product) }
 
   first = listing.rows[0]
   product = products.parse(listing, buyer.cartons.get(listing.sku()), buyer.terms.route.vat)
@@ -42,18 +53,42 @@ fn offer_for(listing: Listing, buyer: Buyer) -> Offer {
     )
   }
 
-  Offer { sku: listing.sku(), name: first.cell(:name), carton_units: product.carton.units, tiers }
+  offer = Offer {
+    sku: listing.sku(),
+    name: first.cell(:name),
+    carton_units: product.carton.units,
+    tiers,
+  }
+
+  Priced { offer, product }
 }
 
-// Returns how many products were left out.
-fn write_quote(edit input: io.Reader, buyer: Buyer, add: fn([u8]) fails io.Error) -> Int {
+// Returns how many products were left out. `add` takes the quote, and `add_costing` the costing
+// sheet if there is one.
+fn write_quote(
+  edit input: io.Reader,
+  buyer: Buyer,
+  add: fn([u8]) fails io.Error,
+  has_costing: Bool,
+  add_costing: fn([u8]) fails io.Error,
+) -> Int {
   // After the header, all that's printed is the offer for the product that was just read.
   claim before print(text, _) {
     text == sheet.header
       or (last next_listing returned some(listing)
-        and last offer_for(listing, _) returned offer
-        and last Sheet.rows(page, offer) returned text
+        and last offer_for(listing, _) returned priced
+        and last Sheet.rows(page, priced.offer) returned text
         and page.currency == buyer.currency)
+  }
+
+  // After its header, the costing sheet only gets the rows for the offer that was just printed.
+  claim before record(text, _) {
+    text == costing_sheet.header
+      or (last offer_for returned priced
+        and last Sheet.rows(page, priced.offer) returned _
+        and last costing_sheet.rows(
+          page, priced.offer, priced.product, buyer.terms.route,
+        ) returned text)
   }
 
   claim before offer_for(_, terms) { identical(terms, buyer) }
@@ -66,11 +101,19 @@ fn write_quote(edit input: io.Reader, buyer: Buyer, add: fn([u8]) fails io.Error
   }
 
   claim if succeeds {
-    after offer_for returned offer { Sheet.rows(_, offer) called }
+    after offer_for returned priced { Sheet.rows(_, priced.offer) called }
   }
 
   claim if succeeds {
     after Sheet.rows returned text { print(text, _) returned _ }
+  }
+
+  claim if succeeds and has_costing {
+    after offer_for returned priced { costing_sheet.rows(_, priced.offer) called }
+  }
+
+  claim if succeeds {
+    after costing_sheet.rows returned text { record(text, _) returned _ }
   }
 
   claim if succeeds {
@@ -80,14 +123,18 @@ fn write_quote(edit input: io.Reader, buyer: Buyer, add: fn([u8]) fails io.Error
   page = Sheet.new(buyer.currency, buyer.terms.bands)
   var reader = price_list.Reader.new(), left_out = 0
   print(sheet.header, add)
+  if has_costing { record(costing_sheet.header, add_costing) }
   while next_listing(edit input, edit reader) is some(listing) {
-    offer = offer_for(listing, buyer) catch refusal {
+    priced = offer_for(listing, buyer) catch refusal {
       tell_left_out(listing, refusal)
       left_out += 1
       continue
     }
 
-    print(page.rows(offer), add)
+    print(page.rows(priced.offer), add)
+    if has_costing {
+      record(costing_sheet.rows(page, priced.offer, priced.product, buyer.terms.route), add_costing)
+    }
   }
 
   // If a SKU is misspelled in the buyer's file, its product was quoted in the factory's carton.
@@ -102,6 +149,9 @@ fn write_quote(edit input: io.Reader, buyer: Buyer, add: fn([u8]) fails io.Error
 
 // A claim can't name the calls of `add` itself, so the quote has to be printed through this.
 fn print(text: Text, add: fn([u8]) fails io.Error) { add(text) }
+
+// The same goes for the costing sheet.
+fn record(text: Text, add_costing: fn([u8]) fails io.Error) { add_costing(text) }
 
 fn tell_left_out(listing: Listing, refusal: Refusal) {
   tell("line {refusal.line}: {refusal.reason}, so \"{listing.sku()}\" is left out")
@@ -152,13 +202,101 @@ fn give_up(message: Str) -> u8 {
   no_usable_quote
 }
 
-fn overwrites_input(options: Options, redirected: io.File?) -> Bool {
-  out = options.out else return false
-  io.is_same_file(out.path(), options.buyer.path())
-    or (options.price_list is some(list) and io.is_same_file(out.path(), list.path()))
-    or (redirected is some(file)
-      and io.stat(out.path()) is some(existing)
-      and existing.is_same_file(file.stat()))
+fn is_input(file: cli.File, options: Options, redirected: io.File?) -> Bool {
+  io.is_same_file(file.path(), options.buyer.path())
+    or (options.price_list is some(list) and io.is_same_file(file.path(), list.path()))
+    or (redirected is some(input)
+      and io.stat(file.path()) is some(existing)
+      and existing.is_same_file(input.stat()))
+}
+
+// Says whether two paths have the same full name, though there may be no such file yet.
+fn is_same_name(one: Path, other: Path) -> Bool {
+  io.is_within(one, other) and io.is_within(other, one)
+}
+
+// The file that a save would replace or create, even through a link that leads to nothing yet.
+fn destination(file: cli.File) -> Path { file_details.resolve_link(file.path()) }
+
+const costing_is_quote = "--costing is the quote's file"
+
+// Says why the costing sheet mustn't be saved as `costing`, if it mustn't.
+fn costing_fault(
+  costing: cli.File,
+  out: cli.File,
+  options: Options,
+  redirected: io.File?,
+) -> Text? {
+  // A pipe or a device may lead to standard output, and couldn't be left as it was.
+  if io.stat(costing.path()) is some(existing) and existing.kind is not :file {
+    return "--costing isn't a regular file"
+  }
+
+  place = destination(costing)
+  if is_input(costing, options, redirected)
+      or is_same_name(place, options.buyer.path())
+      or (options.price_list is some(list) and is_same_name(place, list.path())) {
+    return "--costing is one of the inputs"
+  }
+
+  if io.is_same_file(costing.path(), out.path())
+      or (not io.exists(out.path()) and is_same_name(place, destination(out))) {
+    return costing_is_quote
+  }
+
+  none
+}
+
+// The two files' names turned out to be one file's.
+type SameFile {}
+
+SameFile is Shown {
+  fn text(self) -> Text { costing_is_quote }
+}
+
+// Returns how many products were left out. Neither file is replaced until both are written.
+fn save_both(edit input: io.Reader, buyer: Buyer, out: cli.File, costing: cli.File) -> Int {
+  var left_out = 0, are_written = false
+  file_changes.save_by_writer(costing.path(), staff => {
+    io.save_or_print(out.path(), add => {
+      add(byte_order_mark)
+      staff.add(byte_order_mark)
+      left_out = write_quote(edit input, buyer, add, true, text => staff.add(text))
+
+      // If the disk is full, that has to show before the old quote is replaced.
+      staff.sync()
+      are_written = true
+    })
+
+    // On a disk that ignores case, two new names can't be seen to match until one of them exists.
+    if io.is_same_file(costing.path(), out.path()) {
+      io.remove(destination(out))
+      fail SameFile {}
+    }
+  }) catch io.Error(e) {
+    if are_written {
+      tell("the quote and the costing sheet may not match, so save them again")
+    }
+
+    fail e
+  }
+
+  left_out
+}
+
+// Returns how many products were left out.
+fn deliver(edit input: io.Reader, buyer: Buyer, options: Options) -> Int {
+  if options.out is some(out) and options.costing is some(costing) {
+    return save_both(edit input, buyer, out, costing)
+  }
+
+  var left_out = 0
+  io.save_or_print(options.out?.path(), add => {
+    if options.out is not none { add(byte_order_mark) }
+    left_out = write_quote(edit input, buyer, add, false, _ => {})
+  })
+
+  left_out
 }
 
 fn run(options: Options) -> u8 {
@@ -171,7 +309,17 @@ fn run(options: Options) -> u8 {
 
   // After `< file`, this takes the place of standard input.
   redirected = if options.price_list is none { io.open_stdin() } else { none }
-  if overwrites_input(options, redirected) { return give_up("--out is one of the inputs") }
+  if options.out is some(out) {
+    if options.costing is some(costing) {
+      fault = costing_fault(costing, out, options, redirected) catch e {
+        return give_up("can't tell whether --costing is one of the other files: {e}")
+      }
+
+      if fault is some(reason) { return give_up(reason) }
+    }
+
+    if is_input(out, options, redirected) { return give_up("--out is one of the inputs") }
+  }
 
   settings = io.read(options.buyer.path())
   buyer = buyers.parse(settings) catch e { return give_up("{options.buyer.text()}: {e}") }
@@ -182,12 +330,7 @@ fn run(options: Options) -> u8 {
     io.reader_or_stdin(options.price_list?.path())
   }
 
-  var left_out = 0
-  io.save_or_print(options.out?.path(), add => {
-    // Without this byte-order mark, Excel garbles any name that isn't in ASCII.
-    if options.out is not none { add("\u{feff}") }
-    left_out = write_quote(edit input, buyer, add)
-  }) catch Unreadable(e) {
+  left_out = deliver(edit input, buyer, options) catch Unreadable(e) {
     outcome = if options.out is none { "is unfinished, so don't send it" } else { "wasn't saved" }
     return give_up("line {e.line}: {e.reason}. The quote {outcome}")
   }

@@ -468,6 +468,129 @@ test "whatever fails, --out holds the old quote or the new one" with scenarios {
   })
 }
 
+const costing_header = "\u{feff}sku,name,from_cartons,from_units,unit_price,currency,sales,goods,rebate,freight,shipment,profit,margin_percent\n"
+const rebated_list = rebate_header + "A,Lamp,,100,42,10,5,40,30,20,13\n"
+const rebated_quote = "\u{feff}{quote_header}A,Lamp,10,10,100,8.52,USD\n"
+
+const rebated_costing =
+  "{costing_header}A,Lamp,10,100,8.52,USD,852.00,600.00,69.02,50.00,100.00,171.02,20.07\n"
+
+const save_both_command = "order.json list.csv -o q.csv --costing c.csv"
+
+fn with_order(scene: fn()) {
+  with_tool(() => {
+    write_buyer(order_fees)
+    scenarios.write_file("list.csv", rebated_list)
+    scene()
+  })
+}
+
+fn write_old_files() {
+  scenarios.write_file("q.csv", "old quote")
+  scenarios.write_file("c.csv", "old costing")
+}
+
+fn has_files(quote: Text?, costing: Text?) -> Bool {
+  scenarios.read_file("q.csv") == quote and scenarios.read_file("c.csv") == costing
+}
+
+test "--costing saves what each tier earns, beside the quote" with scenarios {
+  with_order(() => {
+    if each(false, true) { write_old_files() }
+    expect run_command(save_both_command) == CommandResult {}
+    expect has_files(rebated_quote, rebated_costing)
+  })
+}
+
+test "both files are saved when products are left out" with scenarios {
+  with_order(() => {
+    scenarios.write_file("list.csv", rebated_list + "B,Fan,,100,ask,10,5,40,30,20,\n")
+    expect run_command(save_both_command).exit_code == 1
+    expect has_files(rebated_quote, rebated_costing)
+  })
+}
+
+test "--costing needs -o" with scenarios {
+  with_order(() => {
+    outcome = run_command("order.json list.csv --costing c.csv")
+    expect outcome.exit_code == 2 and outcome.stdout == "" and has_files(none, none)
+    expect outcome.stderr.contains("--costing needs -o")
+  })
+}
+
+test "--costing is never the quote's file, whether or not that exists" with scenarios {
+  with_order(() => {
+    old_quote: Text? = each(none, "old quote")
+    if old_quote is some(text) { scenarios.write_file("q.csv", text) }
+    scenarios.write_file("sub/other", "")
+    scenarios.main_host().edit_disk(disk => { disk.ignores_case = true })
+    name = each("q.csv", "./q.csv", "sub/../q.csv", "/here/q.csv", "Q.CSV")
+    expect run_command("order.json list.csv -o q.csv --costing {name}")
+      == CommandResult { exit_code: 2, stderr: "export-quote: --costing is the quote's file\n" }
+    expect has_files(old_quote, none)
+  })
+}
+
+test "--costing is never an input, even a missing one" with scenarios {
+  (inputs, name) = each(
+    ("order.json list.csv", "order.json"),
+    ("order.json list.csv", "./list.csv"),
+    ("c.csv list.csv", "./c.csv"),
+    ("order.json c.csv", "./c.csv"),
+  )
+  with_order(() => {
+    expect run_command("{inputs} -o q.csv --costing {name}")
+      == CommandResult { exit_code: 2, stderr: "export-quote: --costing is one of the inputs\n" }
+    expect has_files(none, none) and scenarios.read_file("list.csv") == rebated_list
+  })
+}
+
+test "neither file changes if the run stops, or if either can't be created" with scenarios {
+  command = each(
+    "order.json broken.csv -o q.csv --costing c.csv",
+    "order.json list.csv -o q.csv --costing nowhere/c.csv",
+    "order.json list.csv -o nowhere/q.csv --costing c.csv",
+    "order.json list.csv -o q.csv --costing sub",
+    "order.json list.csv -o sub --costing c.csv",
+  )
+  with_order(() => {
+    write_old_files()
+    scenarios.write_file("sub/other", "")
+    scenarios.write_file("broken.csv", rebated_list + cable_row + "C,Plug\n")
+    expect run_command(command).exit_code == 2
+    expect has_files("old quote", "old costing")
+  })
+}
+
+test "neither file changes if the disk has no room for both" with scenarios {
+  needed = rebated_quote.size + rebated_costing.size
+  with_order(() => {
+    write_old_files()
+    room = each(0, rebated_quote.size, rebated_costing.size, needed - 1)
+    scenarios.main_host().edit_disk(disk => { disk.free_bytes = room })
+    expect run_command(save_both_command).exit_code == 2
+    expect has_files("old quote", "old costing")
+  })
+}
+
+test "whichever change to the disk fails, each file is whole, and a stale sheet is reported"
+    with scenarios {
+  failing = each(0..20)
+  with_order(() => {
+    write_old_files()
+    scenarios.main_host()
+      .edit_disk(disk => { disk.failing_changes = [disk.changes_tried + failing] })
+    outcome = run_command(save_both_command)
+    if has_files(rebated_quote, "old costing") {
+      expect outcome.exit_code == 2 and outcome.stderr.contains("may not match, so save them again")
+    } else if has_files("old quote", "old costing") {
+      expect outcome.exit_code == 2
+    } else {
+      expect has_files(rebated_quote, rebated_costing)
+    }
+  })
+}
+
 test "a damaged file is quoted or reported, and never crashes the program" (
   is_list: Bool,
   position: u16,

@@ -29,6 +29,13 @@ pub spec fn keeps_rules(offer: Offer, listing: Listing, buyer: Buyer) -> Bool {
     }
 }
 
+// Says whether `product` has the listing's costs and rebate, and the carton that it ships in.
+pub spec fn lists_product(listing: Listing, buyer: Buyer, product: Product) -> Bool {
+  lists_breaks(listing, product.breaks)
+    and lists_rebate(listing, product.rebate)
+    and ships_in(listing, buyer.cartons.get(listing.sku()), product.carton)
+}
+
 // Says whether the rows differ in nothing but their breaks, so that none is another product's.
 // The reader has already compared their SKUs.
 pub spec fn is_one_product(listing: Listing) -> Bool {

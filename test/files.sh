@@ -25,3 +25,47 @@ code=0
 test "$code" = 2
 grep -q 'is one of the inputs' err
 cmp original.csv list.csv
+
+# The costing sheet never takes the place of an input or the quote, and never reaches a stream.
+refuses_costing() {
+  code=0
+  "$PROGRAM" buyer.json -o "$1" --costing "$2" < list.csv > printed 2> err || code=$?
+  test "$code" = 2
+  grep -q -e --costing err
+  test ! -s printed
+  test ! -e new.csv
+  cmp original.csv list.csv
+  printf '\357\273\277' | cat - expected | cmp - saved
+}
+
+ln -s new.csv link
+ln -s link link-to-link
+ln -s . here
+ln -s /dev/stdout stream
+ln saved twin
+mkfifo pipe
+for name in "$PWD/new.csv" link link-to-link here/new.csv list.csv /dev/stdin stream pipe; do
+  refuses_costing new.csv "$name"
+done
+refuses_costing link new.csv
+refuses_costing link link-to-link
+refuses_costing saved twin
+refuses_costing /dev/stdout /dev/stdout
+refuses_costing /dev/stdout printed
+
+for name in /dev/stdout /dev/fd/1 /proc/self/fd/1 /dev/stderr; do
+  code=0
+  "$PROGRAM" buyer.json list.csv -o new.csv --costing "$name" > printed 2>&1 || code=$?
+  test "$code" = 2
+  test ! -e new.csv
+  test "$(grep -c 台灯 printed)" = 0
+done
+
+# A link to a file of its own is followed.
+"$PROGRAM" buyer.json list.csv -o quote.csv --costing link
+cmp saved quote.csv
+grep -qx 'A,台灯,3,30,5.00,USD,150.00,60.00,0.00,15.00,0.00,75.00,50.00' new.csv
+
+# The list and the quote may still be pipes.
+cat list.csv | "$PROGRAM" buyer.json /dev/stdin -o /dev/stdout --costing piped.csv | cmp - saved
+cmp new.csv piped.csv
