@@ -210,9 +210,9 @@ fn is_input(file: cli.File, options: Options, redirected: io.File?) -> Bool {
       and existing.is_same_file(input.stat()))
 }
 
-// Says whether two paths have the same full name, though there may be no such file yet.
-fn is_same_name(one: Path, other: Path) -> Bool {
-  io.is_within(one, other) and io.is_within(other, one)
+// Says whether there's no such file as `other` yet, but saving to `place` would create it.
+fn would_create(place: Path, other: Path) -> Bool {
+  not io.exists(other) and io.is_within(place, other) and io.is_within(other, place)
 }
 
 // The file that a save would replace or create, even through a link that leads to nothing yet.
@@ -234,13 +234,13 @@ fn costing_fault(
 
   place = destination(costing)
   if is_input(costing, options, redirected)
-      or is_same_name(place, options.buyer.path())
-      or (options.price_list is some(list) and is_same_name(place, list.path())) {
+      or would_create(place, options.buyer.path())
+      or (options.price_list is some(list) and would_create(place, list.path())) {
     return "--costing is one of the inputs"
   }
 
   if io.is_same_file(costing.path(), out.path())
-      or (not io.exists(out.path()) and is_same_name(place, destination(out))) {
+      or (not io.exists(out.path()) and would_create(place, destination(out))) {
     return costing_is_quote
   }
 

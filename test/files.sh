@@ -66,6 +66,8 @@ done
 cmp saved quote.csv
 grep -qx 'A,台灯,3,30,5.00,USD,150.00,60.00,0.00,15.00,0.00,75.00,50.00' new.csv
 
-# The list and the quote may still be pipes.
+# The inputs and the quote may still be pipes.
 cat list.csv | "$PROGRAM" buyer.json /dev/stdin -o /dev/stdout --costing piped.csv | cmp - saved
+cmp new.csv piped.csv
+cat buyer.json | "$PROGRAM" /dev/fd/3 list.csv -o quote.csv --costing piped.csv 3<&0 < /dev/null
 cmp new.csv piped.csv
