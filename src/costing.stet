@@ -54,6 +54,7 @@ pub data Costs {
   rebate: Integer,
   freight: Integer,
   shipment: Integer,
+  total: Integer,
   takings_per_step: Integer,
 }
 
@@ -131,6 +132,7 @@ pub spec fn are_costs_of(costs: Costs, order: Order, route: Route) -> Bool {
     and costs.rebate.value() == rebate_due(order)
     and costs.freight.value() == freight_charge(order, route)
     and costs.shipment.value() == shipment_fee(route)
+    and costs.total.value() == outlay(order, route)
     and costs.takings_per_step.value() == takings(1, order, route)
 }
 
@@ -144,6 +146,12 @@ pub fn Route.parts_per_cent(self) -> Integer {
 
 pub fn Order.costs(self, route: Route) -> Costs {
   claim are_costs_of(result, self, route)
+  claim result.total.value() > 0 and result.takings_per_step.value() > 0
+  claim every price: Int {
+    every margin: Margin {
+      result.are_covered(price, margin) == keeps_margin(price, self, route, margin)
+    }
+  }
 
   units = Integer.from_int(@cartons).mul_int(@carton.units)
   invoice = times_e42(units.mul_int(@cost.units))
@@ -151,36 +159,34 @@ pub fn Order.costs(self, route: Route) -> Costs {
   scale = whole(route.exchange_rate).mul_int(gross)
   by_carton = carton_freight(@carton, route).mul_int(@cartons)
   least = whole(route.min_freight).mul_int(two_scales).mul_int(figure_scale * cm3_per_cbm)
-  Costs {
-    goods: invoice.mul_int(gross),
-    rebate: invoice.mul_int(@rebate.units),
-    freight: larger(by_carton, least).mul(scale),
-    shipment: times_e42(whole(route.shipment_cny)).mul_int(gross),
-    takings_per_step: units.mul(scale).mul_int(two_scales).mul_int(two_scales).mul_int(100),
-  }
+  goods = invoice.mul_int(gross)
+  rebate = invoice.mul_int(@rebate.units)
+  freight = larger(by_carton, least).mul(scale)
+  shipment = times_e42(whole(route.shipment_cny)).mul_int(gross)
+  total = goods.sub(rebate).add(freight).add(shipment)
+  takings_per_step = units.mul(scale).mul_int(two_scales).mul_int(two_scales).mul_int(100)
+  Costs { goods, rebate, freight, shipment, total, takings_per_step }
 }
 
-pub fn Costs.total(self) -> Integer { @goods.sub(@rebate).add(@freight).add(@shipment) }
+// This is `keeps_margin`, once the order's amounts have been worked out.
+pub spec fn Costs.are_covered(self, price: Int, margin: Margin) -> Bool {
+  all = 100_000_000_000
+  price * @takings_per_step.value() * (all - margin.units) >= @total.value() * all
+}
 
 // Returns the lowest unit price that leaves `margin`, or none if that's too large for a Price.
-pub fn lowest_price(order: Order, route: Route, margin: Margin) -> Price? {
+pub fn Costs.lowest_price(self, margin: Margin) -> Price? {
+  proved require @total.value() > 0 and @takings_per_step.value() > 0
   claim if result is some(price) {
-    keeps_margin(price.units, order, route, margin)
-      and not keeps_margin(price.units - 1, order, route, margin)
+    @are_covered(price.units, margin) and not @are_covered(price.units - 1, margin)
   }
 
-  claim if result is none { not keeps_margin(max_price.units, order, route, margin) }
+  claim if result is none { not @are_covered(max_price.units, margin) }
 
-  costs = order.costs(route)
-  needed = costs.total().mul_int(100 * figure_scale)
-  income = costs.takings_per_step.mul_int((100 - margin).units)
-
-  // The whole rule comes down to one division.
-  prove every price: Int {
-    keeps_margin(price, order, route, margin) == (price * income.value() >= needed.value())
-  }
-
-  price_to_cover(needed, income)
+  price_to_cover(
+    @total.mul_int(100 * figure_scale),
+    @takings_per_step.mul_int((100 - margin).units),
+  )
 }
 
 // Returns the lowest price that brings in `needed`, if each ten-thousandth brings in `income`.

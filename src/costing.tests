@@ -14,6 +14,10 @@ fn boxes(cartons: Count, cost: Positive) -> Order {
   Order { cartons, carton: box, cost, rebate: 0 }
 }
 
+fn lowest_price(order: Order, route: Route, margin: Margin) -> Price? {
+  order.costs(route).lowest_price(margin)
+}
+
 test "the margin is a share of the price" {
   expect lowest_price(boxes(1, 56), no_freight, 0) == 8
   expect lowest_price(boxes(1, 56), no_freight, 20) == 10

@@ -59,7 +59,7 @@ pub fn of(price: Price, order: Order, route: Route) -> Earnings {
     freight,
     shipment,
     profit: sales.sub(goods).add(rebate).sub(freight).sub(shipment),
-    margin: divide_down(exact_sales.sub(costs.total()).mul_int(10_000), exact_sales),
+    margin: divide_down(exact_sales.sub(costs.total).mul_int(10_000), exact_sales),
   }
 }
 

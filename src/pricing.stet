@@ -1,7 +1,5 @@
 // Turns one product's factory costs into the tiers that a buyer is quoted.
-import ./costing {
-  Carton, Count, Margin, Order, Percent, Positive, Price, Route, keeps_margin, lowest_price,
-}
+import ./costing { Carton, Count, Margin, Order, Percent, Positive, Price, Route, keeps_margin }
 import ./rounding { Bands, is_customary }
 import ./tiers { Tier, gets_cheaper }
 
@@ -154,7 +152,8 @@ fn unit_price(order: Order, terms: Terms) -> Price? {
       and is_customary(price, terms.bands)
   }
 
-  target = try lowest_price(order, terms.route, terms.margin)
-  floor = try lowest_price(order, terms.route, terms.min_margin)
+  costs = order.costs(terms.route)
+  target = try costs.lowest_price(terms.margin)
+  floor = try costs.lowest_price(terms.min_margin)
   rounding.tidy(target, floor, terms.bands)
 }
