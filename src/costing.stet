@@ -89,6 +89,10 @@ pub spec fn takings(price: Int, order: Order, route: Route) -> Int {
 }
 
 pub spec fn outlay(order: Order, route: Route) -> Int {
+  claim result > 0 by {
+    mul_monotonic(order.rebate.units + 1, with_vat(route), invoiced(order))
+  }
+
   goods_cost(order, route) - rebate_due(order) + freight_charge(order, route) + shipment_fee(route)
 }
 
@@ -98,11 +102,15 @@ pub spec fn rebate_due(order: Order) -> Int { invoiced(order) * order.rebate.uni
 
 // What the factory charges for the order, in 10^-51 yuan.
 spec fn invoiced(order: Order) -> Int {
+  claim result > 0
+
   e9 = 1_000_000_000
   order.cartons * order.carton.units * order.cost.units * e9 * e9 * e9 * e9 * 1_000_000
 }
 
 pub spec fn freight_charge(order: Order, route: Route) -> Int {
+  claim result >= 0
+
   e9 = 1_000_000_000
   each_carton = max(charge_by_weight(order.carton, route), charge_by_volume(order.carton, route))
   least = route.min_freight.units * e9 * e9 * e9 * 1_000_000
@@ -110,6 +118,8 @@ pub spec fn freight_charge(order: Order, route: Route) -> Int {
 }
 
 pub spec fn shipment_fee(route: Route) -> Int {
+  claim result >= 0
+
   e9 = 1_000_000_000
   route.shipment_cny.units * e9 * e9 * e9 * e9 * 1_000_000 * with_vat(route)
 }
@@ -125,6 +135,81 @@ spec fn charge_by_weight(carton: Carton, route: Route) -> Int {
 // In 10^-42 of the buyer's currency.
 spec fn charge_by_volume(carton: Carton, route: Route) -> Int {
   carton.length_cm.units * carton.width_cm.units * carton.height_cm.units * route.per_cbm.units
+}
+
+// A price that keeps the margin on an order keeps it on a larger one at the same cost, since that
+// has no more to pay for each unit. So does any higher price.
+pub proof fn margin_is_kept(
+  price: Int,
+  order: Order,
+  higher: Int,
+  cartons: Count,
+  route: Route,
+  margin: Margin,
+) {
+  require keeps_margin(price, order, route, margin), price <= higher, order.cartons <= cartons
+  claim keeps_margin(higher, Order { ..order, cartons }, route, margin)
+
+  more = Order { ..order, cartons }
+  outlay_is_spread(order, cartons, route)
+  prove takings(price, more, route) * order.cartons == takings(price, order, route) * cartons
+  prove takings(1, more, route) > 0
+  mul_monotonic(price, higher, takings(1, more, route))
+  prove takings(price, more, route) <= takings(higher, more, route)
+  share = 100_000_000_000 - margin.units
+  stays_covered(
+    takings(price, order, route),
+    outlay(order, route),
+    takings(price, more, route),
+    outlay(more, route),
+    order.cartons,
+    cartons,
+    share,
+  )
+  mul_monotonic(takings(price, more, route), takings(higher, more, route), share)
+}
+
+proof fn outlay_is_spread(order: Order, cartons: Count, route: Route) {
+  require order.cartons <= cartons
+  claim outlay(Order { ..order, cartons }, route) * order.cartons <= outlay(order, route) * cartons
+
+  more = Order { ..order, cartons }
+  prove invoiced(more) * order.cartons == invoiced(order) * cartons
+  prove goods_cost(more, route) * order.cartons == goods_cost(order, route) * cartons
+  prove rebate_due(more) * order.cartons == rebate_due(order) * cartons
+  each_carton = max(charge_by_weight(order.carton, route), charge_by_volume(order.carton, route))
+  least = route.min_freight.units * 1_000_000_000 * 1_000_000_000 * 1_000_000_000 * 1_000_000
+  minimum_is_spread(each_carton, least, order.cartons, cartons, fineness(route))
+  prove freight_charge(more, route) * order.cartons <= freight_charge(order, route) * cartons
+  mul_monotonic(order.cartons, cartons, shipment_fee(route))
+}
+
+proof fn minimum_is_spread(each_carton: Int, least: Int, few: Int, many: Int, scale: Int) {
+  require least >= 0, 0 < few <= many, scale > 0
+  claim max(many * each_carton, least) * scale * few <= max(few * each_carton, least) * scale * many
+
+  mul_monotonic(few, many, least)
+  mul_monotonic(few * each_carton, max(few * each_carton, least), many)
+  mul_monotonic(least, max(few * each_carton, least), many)
+  mul_monotonic(max(many * each_carton, least) * few, max(few * each_carton, least) * many, scale)
+}
+
+proof fn stays_covered(
+  sales: Int,
+  paid: Int,
+  more_sales: Int,
+  more_paid: Int,
+  few: Int,
+  many: Int,
+  share: Int,
+) {
+  require 0 < few <= many, more_sales * few == sales * many, more_paid * few <= paid * many
+  require sales * share >= paid * 100_000_000_000
+  claim more_sales * share >= more_paid * 100_000_000_000
+
+  mul_monotonic(paid * 100_000_000_000, sales * share, many)
+  multiply_both_sides(more_sales * few, sales * many, share)
+  prove more_sales * share * few >= more_paid * 100_000_000_000 * few
 }
 
 pub spec fn are_costs_of(costs: Costs, order: Order, route: Route) -> Bool {
@@ -179,6 +264,12 @@ pub fn Costs.lowest_price(self, margin: Margin) -> Price? {
   proved require @total.value() > 0 and @takings_per_step.value() > 0
   claim if result is some(price) {
     @are_covered(price.units, margin) and not @are_covered(price.units - 1, margin)
+  }
+
+  claim if result is some(price) {
+    every higher: Price {
+      if higher >= price { @are_covered(higher.units, margin) }
+    }
   }
 
   claim if result is none { not @are_covered(max_price.units, margin) }

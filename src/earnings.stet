@@ -42,7 +42,9 @@ pub fn of(price: Price, order: Order, route: Route) -> Earnings {
 
   // It never shows more profit than the order earns.
   claim result.profit.value() * cent(route)
-    <= takings(price.units, order, route) - outlay(order, route)
+      <= takings(price.units, order, route) - outlay(order, route) by {
+    profit_is_not_overstated(result, price, order, route)
+  }
 
   costs = order.costs(route)
   parts = route.parts_per_cent()
@@ -61,6 +63,22 @@ pub fn of(price: Price, order: Order, route: Route) -> Earnings {
     profit: sales.sub(goods).add(rebate).sub(freight).sub(shipment),
     margin: divide_down(exact_sales.sub(costs.total).mul_int(10_000), exact_sales),
   }
+}
+
+proof fn profit_is_not_overstated(earned: Earnings, price: Price, order: Order, route: Route) {
+  require earned.describe(price, order, route)
+  claim earned.profit.value() * cent(route)
+    <= takings(price.units, order, route) - outlay(order, route)
+
+  multiply_both_sides(
+    earned.profit.value(),
+    earned.sales.value()
+      - earned.goods.value()
+      + earned.rebate.value()
+      - earned.freight.value()
+      - earned.shipment.value(),
+    cent(route),
+  )
 }
 
 fn divide_down(dividend: Integer, divisor: Integer) -> Integer {

@@ -93,24 +93,149 @@ pub fn quote(product: Product, terms: Terms) -> List<Tier>? {
     every tier in quoted { is_customary(tier.price, terms.bands) }
   }
 
-  tiers.merge(try draft_tiers(starts(product, terms.extra_tiers), terms))
+  orders = starts(product, terms.extra_tiers)
+  drafts = try draft_tiers(orders, terms)
+  merged = tiers.merge(drafts)
+  prove every tier in merged { tier.cartons >= orders[0].cartons }
+
+  // An order is no dearer by the unit than the start below it, and merging didn't go below that
+  // start's draft.
+  prove every tier in merged {
+    every cartons: Count {
+      every at in 0..product.breaks.size {
+        if cartons >= tier.cartons
+            and is_charged(product.breaks, at, cartons * product.carton.units) {
+          order = product.order(cartons, product.breaks[at])
+          keeps_margin(tier.price.units, order, terms.route, terms.min_margin)
+        }
+      }
+    }
+  } by {
+    below = start_below(orders, cartons)
+    prove tiers.applies_from(drafts, below, tier.cartons)
+    prove is_draft(drafts[below], orders[below], terms)
+    prove stands_for(orders, below, product)
+    has_same_cost(orders, below, product, cartons, at)
+    costing.margin_is_kept(
+      drafts[below].price.units,
+      orders[below],
+      tier.price.units,
+      cartons,
+      terms.route,
+      terms.min_margin,
+    )
+  }
+
+  merged
+}
+
+// An order is charged the same break as the start below it.
+proof fn has_same_cost(orders: [Order], below: Int, product: Product, cartons: Count, at: Int) {
+  require stands_for(orders, below, product), orders[below].cartons <= cartons
+  require below + 1 == orders.size or cartons < orders[below + 1].cartons
+  require is_charged(product.breaks, at, cartons * product.carton.units)
+  claim is_from(orders[below], product, at)
+
+  prove every other in 0..product.breaks.size {
+    if first_of(product, other) <= cartons
+        and (other + 1 == product.breaks.size or cartons < first_of(product, other + 1)) {
+      other == at
+    }
+  } by {
+    prove is_charged(product.breaks, other, cartons * product.carton.units)
+  }
+}
+
+// The position of the last start that an order of this many cartons reaches.
+spec fn start_below(orders: [Order], cartons: Int) -> Int {
+  claim if orders.size > 0 and orders[0].cartons <= cartons {
+    0 <= result < orders.size
+      and orders[result].cartons <= cartons
+      and (result + 1 == orders.size or cartons < orders[result + 1].cartons)
+  }
+
+  orders.find_last_where(order => order.cartons <= cartons) else 0
+}
+
+// Says whether `orders[i]` has the cost of every order from there up to the next start.
+spec fn stands_for(orders: [Order], i: Int, product: Product) -> Bool {
+  0 <= i < orders.size
+    and if i + 1 == orders.size {
+      is_from(orders[i], product, product.breaks.size - 1)
+    } else {
+      leads_to(orders[i], orders[i + 1].cartons, product)
+    }
+}
+
+// Says whether no later break than the order's own applies below `next` cartons.
+spec fn leads_to(order: Order, next: Int, product: Product) -> Bool {
+  any at in 0..product.breaks.size {
+    is_from(order, product, at)
+      and (at + 1 == product.breaks.size or next <= first_of(product, at + 1))
+  }
+}
+
+// Says whether the order reaches `breaks[at]`, and has its cost.
+spec fn is_from(order: Order, product: Product, at: Int) -> Bool {
+  0 <= at < product.breaks.size
+    and order == product.order(order.cartons, product.breaks[at])
+    and order.cartons >= first_of(product, at)
+}
+
+spec fn first_of(product: Product, at: Int) -> Int {
+  if 0 <= at < product.breaks.size {
+    max(product.breaks[at].quantity, product.min_order).ceil_div(product.carton.units)
+  } else {
+    0
+  }
 }
 
 // The orders at which a tier may start, from the smallest up. Each break has one, even if the next
 // lands on the same carton.
 fn starts(product: Product, extra_tiers: [Count]) -> List<Order> {
+  proved require extra_tiers.is_sorted()
+  claim result.size > 0 and result[0].cartons == first_of(product, 0)
+  claim are_in_order(result)
+  claim every i in 0..result.size { stands_for(result, i, product) }
+
   var orders = List<Order>(), next_extra = 0
   for at, factory in product.breaks {
+    invariant (orders.size == 0) == (at == 0) and are_starts(orders, product)
+    invariant 0 <= next_extra <= extra_tiers.size
+    invariant if orders.last() is some(last) {
+      is_from(last, product, at - 1)
+        and (at == product.breaks.size or last.cartons <= first_of(product, at))
+    }
+
     first = product.first_carton(at)
     orders.push(product.order(first, factory))
     while extra_tiers.get(next_extra) is some(cartons)
         and (at + 1 == product.breaks.size or cartons < product.first_carton(at + 1)) {
+      invariant are_starts(orders, product) and 0 <= next_extra <= extra_tiers.size
+      invariant orders.last() is some(last)
+        and is_from(last, product, at)
+        and (at + 1 == product.breaks.size or last.cartons <= first_of(product, at + 1))
+        and (last.cartons == first
+          or (next_extra > 0 and last.cartons == extra_tiers[next_extra - 1]))
+
       if cartons > first { orders.push(product.order(cartons, factory)) }
       next_extra += 1
     }
   }
 
   orders
+}
+
+spec fn are_in_order(orders: [Order]) -> Bool {
+  every i in 0..orders.size {
+    every j in i + 1..orders.size { orders[i].cartons <= orders[j].cartons }
+  }
+}
+
+spec fn are_starts(orders: [Order], product: Product) -> Bool {
+  (orders.size == 0 or orders[0].cartons == first_of(product, 0))
+    and are_in_order(orders)
+    and every i in 1..orders.size { leads_to(orders[i - 1], orders[i].cartons, product) }
 }
 
 // Gives each start a tier of its own.
@@ -136,6 +261,8 @@ spec fn is_draft(draft: Tier, order: Order, terms: Terms) -> Bool {
 
 // The fewest cartons that reach both `breaks[at]` and the minimum order.
 fn Product.first_carton(self, at: Int) -> Count {
+  claim result == first_of(self, at)
+
   cartons_for(max(@breaks[at].quantity, @min_order), @carton)
 }
 
