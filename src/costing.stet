@@ -152,9 +152,6 @@ pub proof fn margin_is_kept(
 
   more = Order { ..order, cartons }
   outlay_is_spread(order, cartons, route)
-  prove takings(price, more, route) * order.cartons == takings(price, order, route) * cartons
-  prove takings(1, more, route) > 0
-  mul_monotonic(price, higher, takings(1, more, route))
   prove takings(price, more, route) <= takings(higher, more, route)
   share = 100_000_000_000 - margin.units
   stays_covered(
@@ -166,7 +163,6 @@ pub proof fn margin_is_kept(
     cartons,
     share,
   )
-  mul_monotonic(takings(price, more, route), takings(higher, more, route), share)
 }
 
 proof fn outlay_is_spread(order: Order, cartons: Count, route: Route) {
@@ -174,24 +170,16 @@ proof fn outlay_is_spread(order: Order, cartons: Count, route: Route) {
   claim outlay(Order { ..order, cartons }, route) * order.cartons <= outlay(order, route) * cartons
 
   more = Order { ..order, cartons }
-  prove invoiced(more) * order.cartons == invoiced(order) * cartons
   prove goods_cost(more, route) * order.cartons == goods_cost(order, route) * cartons
   prove rebate_due(more) * order.cartons == rebate_due(order) * cartons
   each_carton = max(charge_by_weight(order.carton, route), charge_by_volume(order.carton, route))
   least = route.min_freight.units * 1_000_000_000 * 1_000_000_000 * 1_000_000_000 * 1_000_000
   minimum_is_spread(each_carton, least, order.cartons, cartons, fineness(route))
-  prove freight_charge(more, route) * order.cartons <= freight_charge(order, route) * cartons
-  mul_monotonic(order.cartons, cartons, shipment_fee(route))
 }
 
 proof fn minimum_is_spread(each_carton: Int, least: Int, few: Int, many: Int, scale: Int) {
   require least >= 0, 0 < few <= many, scale > 0
   claim max(many * each_carton, least) * scale * few <= max(few * each_carton, least) * scale * many
-
-  mul_monotonic(few, many, least)
-  mul_monotonic(few * each_carton, max(few * each_carton, least), many)
-  mul_monotonic(least, max(few * each_carton, least), many)
-  mul_monotonic(max(many * each_carton, least) * few, max(few * each_carton, least) * many, scale)
 }
 
 proof fn stays_covered(
@@ -208,8 +196,6 @@ proof fn stays_covered(
   claim more_sales * share >= more_paid * 100_000_000_000
 
   mul_monotonic(paid * 100_000_000_000, sales * share, many)
-  multiply_both_sides(more_sales * few, sales * many, share)
-  prove more_sales * share * few >= more_paid * 100_000_000_000 * few
 }
 
 pub spec fn are_costs_of(costs: Costs, order: Order, route: Route) -> Bool {

@@ -112,9 +112,9 @@ pub fn quote(product: Product, terms: Terms) -> List<Tier>? {
     }
   } by {
     below = start_below(orders, cartons)
+
+    // That start's draft is one of those that merging kept this tier's price up to.
     prove tiers.applies_from(drafts, below, tier.cartons)
-    prove is_draft(drafts[below], orders[below], terms)
-    prove stands_for(orders, below, product)
     has_same_cost(orders, below, product, cartons, at)
     costing.margin_is_kept(
       drafts[below].price.units,
@@ -201,7 +201,6 @@ fn starts(product: Product, extra_tiers: [Count]) -> List<Order> {
   var orders = List<Order>(), next_extra = 0
   for at, factory in product.breaks {
     invariant (orders.size == 0) == (at == 0) and are_starts(orders, product)
-    invariant 0 <= next_extra <= extra_tiers.size
     invariant if orders.last() is some(last) {
       is_from(last, product, at - 1)
         and (at == product.breaks.size or last.cartons <= first_of(product, at))
@@ -211,7 +210,6 @@ fn starts(product: Product, extra_tiers: [Count]) -> List<Order> {
     orders.push(product.order(first, factory))
     while extra_tiers.get(next_extra) is some(cartons)
         and (at + 1 == product.breaks.size or cartons < product.first_carton(at + 1)) {
-      invariant are_starts(orders, product) and 0 <= next_extra <= extra_tiers.size
       invariant orders.last() is some(last)
         and is_from(last, product, at)
         and (at + 1 == product.breaks.size or last.cartons <= first_of(product, at + 1))

@@ -68,7 +68,7 @@ pub fn to_csv(offer: Offer, rows: [List<Text>]) -> Text {
   formats = [format_for(offer.sku), format_for(offer.name)]
   var writer = csv.Writer.for_people(',', formats, line_ending: :lf)
   for at, row in rows {
-    invariant writer.escapes_formulas() and writer.separator_byte() == ','
+    // What's been written so far reads back as the rows so far.
     invariant csv.is_written_table(writer.pending_text(), rows[..at], ',', true)
 
     spec before = writer.pending_text()
