@@ -3,6 +3,8 @@
 import big { Integer }
 import json { Json }
 
+part proofs/costing
+
 // A cost, a rate or a measurement, with as many places as a spreadsheet exports.
 pub type Figure = Decimal(9)
 pub type Positive = Figure where it > 0, "must be above 0"
@@ -135,67 +137,6 @@ spec fn charge_by_weight(carton: Carton, route: Route) -> Int {
 // In 10^-42 of the buyer's currency.
 spec fn charge_by_volume(carton: Carton, route: Route) -> Int {
   carton.length_cm.units * carton.width_cm.units * carton.height_cm.units * route.per_cbm.units
-}
-
-// A price that keeps the margin on an order keeps it on a larger one at the same cost, since that
-// has no more to pay for each unit. So does any higher price.
-pub proof fn margin_is_kept(
-  price: Int,
-  order: Order,
-  higher: Int,
-  cartons: Count,
-  route: Route,
-  margin: Margin,
-) {
-  require keeps_margin(price, order, route, margin), price <= higher, order.cartons <= cartons
-  claim keeps_margin(higher, Order { ..order, cartons }, route, margin)
-
-  more = Order { ..order, cartons }
-  outlay_is_spread(order, cartons, route)
-  prove takings(price, more, route) <= takings(higher, more, route)
-  share = 100_000_000_000 - margin.units
-  stays_covered(
-    takings(price, order, route),
-    outlay(order, route),
-    takings(price, more, route),
-    outlay(more, route),
-    order.cartons,
-    cartons,
-    share,
-  )
-}
-
-proof fn outlay_is_spread(order: Order, cartons: Count, route: Route) {
-  require order.cartons <= cartons
-  claim outlay(Order { ..order, cartons }, route) * order.cartons <= outlay(order, route) * cartons
-
-  more = Order { ..order, cartons }
-  prove goods_cost(more, route) * order.cartons == goods_cost(order, route) * cartons
-  prove rebate_due(more) * order.cartons == rebate_due(order) * cartons
-  each_carton = max(charge_by_weight(order.carton, route), charge_by_volume(order.carton, route))
-  least = route.min_freight.units * 1_000_000_000 * 1_000_000_000 * 1_000_000_000 * 1_000_000
-  minimum_is_spread(each_carton, least, order.cartons, cartons, fineness(route))
-}
-
-proof fn minimum_is_spread(each_carton: Int, least: Int, few: Int, many: Int, scale: Int) {
-  require least >= 0, 0 < few <= many, scale > 0
-  claim max(many * each_carton, least) * scale * few <= max(few * each_carton, least) * scale * many
-}
-
-proof fn stays_covered(
-  sales: Int,
-  paid: Int,
-  more_sales: Int,
-  more_paid: Int,
-  few: Int,
-  many: Int,
-  share: Int,
-) {
-  require 0 < few <= many, more_sales * few == sales * many, more_paid * few <= paid * many
-  require sales * share >= paid * 100_000_000_000
-  claim more_sales * share >= more_paid * 100_000_000_000
-
-  mul_monotonic(paid * 100_000_000_000, sales * share, many)
 }
 
 pub spec fn are_costs_of(costs: Costs, order: Order, route: Route) -> Bool {
