@@ -1,4 +1,5 @@
 // These tests run the real main on a simulated machine.
+import csv
 import server/scenarios { CommandResult, run_command }
 import ./list_model { cell_break, check_run }
 import ./sloppy_lists {
@@ -652,6 +653,29 @@ test "in a badly filled or damaged list, each product is quoted whole or reporte
         expect not outcome.stdout.contains("SECRET") or each_damage.moves_a_comma()
       }
     }
+  })
+}
+
+test "--costing changes nothing else about a run, and has a row for each of the quote's" (
+  mistakes: [Mistake?; 3],
+  turn: Column,
+  damage: Damage,
+) with scenarios {
+  list = sloppy_list(mistakes.filter_map(it => it), turn, each(Damage.undamaged, damage), "\n")
+  input = list.replace(cell_break, "\n")
+  with_tool(() => {
+    write_buyer(order_fees + `, "extra_tiers": [2, 50]`)
+    alone = run_command("order.json -o alone.csv", input: input)
+    expect run_command("order.json -o q.csv --costing c.csv", input: input) == alone
+    quote = scenarios.read_file("alone.csv") else {
+      expect has_files(none, none)
+      return
+    }
+
+    expect scenarios.read_file("q.csv") == quote
+    costing = scenarios.read_file("c.csv") else panic("both files are saved")
+    expect csv.rows(costing, ',').map(row => copy row[..6])
+      == csv.rows(quote, ',').map(row => row[..2] + row[3..])
   })
 }
 
