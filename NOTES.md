@@ -50,13 +50,12 @@ None.
 - The price that's aimed at is rounded up to four places before the nearest ending is chosen, and a
   tie goes up.
 - Prices are written with 0, 2, 3 or 4 places, whichever the buyer's steps and endings need.
-- Costs, rates and measurements may have 9 places and reach about 9.2 billion. Prices may have 4
-  and reach 100 trillion. Anything beyond that is refused, and never rounded.
+- Costs, fees, rates and measurements may have 9 places and reach about 9.2 billion. Prices may
+  have 4 and reach 100 trillion. Anything beyond that is refused, and never rounded.
 - A SKU or a name that a spreadsheet would run as a formula, or change as it would 007 or DEC-10, gets
   a leading '. Only English months are known, and a time such as 1 PM isn't marked.
 - `-o` begins the file with a byte-order mark, refuses to replace an input, and still saves when
   some products were left out. It can't tell which file a pipe's input came from. Standard output
   has no mark.
-- `--costing` takes only a regular file, and never a pipe or a device. The quote is put in place
-  first, once both are written in full. So a crash at that moment, or a costing file that then can't
-  be replaced, leaves the new quote beside the old sheet, and the exit code isn't 0 or 1.
+- `--costing` takes only a regular file, and never a pipe or a device. On a disk that ignores case,
+  two new names that differ only in case are refused at the end of the run, and nothing is kept.

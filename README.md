@@ -1,8 +1,8 @@
 # export-quote
 
-Rewrites a factory's price list in yuan as a quote for one overseas buyer. It adds freight and
-margin, moves quantity breaks up to whole cartons, rounds to the buyer's price endings, and merges
-tiers that come out equal. Costs and notes are left out.
+Rewrites a factory's price list in yuan as a quote for one overseas buyer. It moves quantity
+breaks up to whole cartons, prices each from what that whole order costs us plus a margin, rounds to
+the buyer's price endings, and merges tiers that come out equal. Costs and notes are left out.
 
     stet build -o tmp/export-quote
     tmp/export-quote examples/buyer.json examples/factory.csv
@@ -23,6 +23,10 @@ finished:
 
     tmp/export-quote examples/buyer.json -o tmp/quote.csv < examples/factory.csv
 
+`--costing` also saves [a sheet for our staff](#the-costing-sheet), which shows what each tier earns:
+
+    tmp/export-quote examples/buyer.json examples/factory.csv -o tmp/quote.csv --costing tmp/costing.csv
+
 | Exit code | Meaning |
 |-|-|
 | 0 | Every product is quoted. Read any warnings on standard error. |
@@ -40,6 +44,7 @@ Columns may be in any order and case, and any that aren't named here are ignored
 | `moq` | The minimum order in units. If it's blank, the first break is the minimum. |
 | `from_units`, `cost_cny` | A break, and the cost of each unit from there up. |
 | `carton_units`, `carton_kg`, `carton_length_cm`, `carton_width_cm`, `carton_height_cm` | The factory's carton, with its gross weight and outside size. Not needed if the buyer's file gives one. |
+| `rebate_percent` | The export rebate, from 0 to the buyer's `vat_percent`. If it's blank, or there's no such column, it's 0. |
 
 Keep a product's rows together, with its details on the first. Later rows may repeat them or leave
 them blank, even the `sku`. Write plain numbers, without ¥ or commas. Have just one header row.
@@ -76,18 +81,55 @@ JSON, such as [examples/buyer.json](examples/buyer.json). The first five setting
 | `margin_percent` | The margin to aim at, as a share of the selling price. |
 | `min_margin_percent` | How far rounding may lower the margin. By default it can't, so prices round up. |
 | `rounding` | Bands of prices, each starting at its `from`. A price is a multiple of the band's `step` plus one of its `endings`. The default is `[{"step": 0.01}]`, so for yen write `[{"step": 1}]`. |
+| `shipment_cny` | One order's customs, documents and port fees, in yuan. The default is 0. |
+| `min_freight` | The forwarder's minimum for an order, in the buyer's currency. The default is 0. |
+| `vat_percent` | The VAT that's included in `cost_cny`, below 100. The default is 13. |
+| `extra_tiers` | Carton counts at which a tier may also start, such as `[20, 50]`, in any order. |
 | `cartons` | The buyer's own cartons, by SKU, which replace the factory's. |
 
-A unit's price aims at (cost ÷ `currency_in_yuan` + a carton's freight ÷ its units) ÷ (1 − margin),
-and goes to the nearest customary price that keeps the minimum margin.
+## The prices
+
+For an order of whole cartons, in the buyer's currency:
+
+- goods = units × the factory's cost for that quantity ÷ `currency_in_yuan`
+- rebate = goods × `rebate_percent` ÷ (100 + `vat_percent`)
+- freight = cartons × a carton's freight, or `min_freight` if that's more
+- shipment = `shipment_cny` ÷ `currency_in_yuan`
+- outlay = goods − rebate + freight + shipment
+
+A tier may start at the smallest order, at each later break moved up to whole cartons, and at each
+count in `extra_tiers` above the smallest order. Its price aims at that order's outlay ÷ units ÷
+(1 − margin), and goes to the nearest customary price that keeps the minimum margin. A start takes a
+later one's price if that's higher, and equal tiers merge.
+
+**Each product is costed as if it shipped alone,** so each bears the whole of `shipment_cny` and
+`min_freight`. **A larger order pays less only from its next tier,** though it spreads those over
+more units. To pass the saving on sooner, add counts to `extra_tiers`.
+
+## The costing sheet
+
+`--costing FILE` saves a row for each quoted tier, in the quote's order. **It's not for the buyer.**
+
+    sku,name,from_cartons,from_units,unit_price,currency,sales,goods,rebate,freight,shipment,profit,margin_percent
+    A,Lamp,10,100,8.52,USD,852.00,600.00,69.02,50.00,100.00,171.02,20.07
+
+The first six cells are as in the quote. The rest are for an order of exactly `from_cartons`, to two
+places. `sales` and `rebate` round down, and `goods`, `freight` and `shipment` round up. `profit` is
+sales − goods + rebate − freight − shipment as they're written, so it can be slightly negative.
+`margin_percent` is the exact profit as a share of the exact sales, rounded down.
+
+The option needs `-o`, and FILE can't be an input or the quote's file, however it's spelled. Both
+files are saved when products are left out. Neither is changed if the run stops, or if either can't
+be created. They're written in full and then put in place one after the other, so a fault at that
+last moment can leave the new quote beside the old sheet. The run then says so, unless it was killed.
 
 ## What's proved
 
 **The prices.** For any product that's quoted, going by the cells in its rows and the settings in
 the buyer's file:
 
-- No order of whole cartons is priced below the cost on the row for that quantity, plus freight and
-  the minimum margin, in exact arithmetic. The carton is the buyer's, or else the list's.
+- No order of whole cartons is priced below its outlay plus the minimum margin, in exact arithmetic.
+  The cost is on the row for that quantity, and the carton is the buyer's, or else the list's.
 - Each tier starts at more cartons than the one before, and is cheaper.
 - The first tier starts at the fewest whole cartons that reach both the minimum order and the
   factory's first break, and no tier starts below that.
@@ -102,9 +144,9 @@ the buyer's file:
 - Unless the run stops, each row that has a cell with a line break and a comma has its line passed
   to the code that warns of it.
 - Each of a product's rows gives one break, and there are no other breaks.
-- A product's rows are accepted exactly when they have a SKU, agree on its name, minimum order and
-  carton, have good numbers and repeat no quantity. The carton has to be complete too, unless the
-  buyer has one.
+- A product's rows are accepted exactly when they have a SKU, agree on its name, minimum order,
+  rebate and carton, have good numbers and repeat no quantity. A good rebate is no more than the VAT.
+  The carton has to be complete too, unless the buyer has one.
 - Each carton in the buyer's file is kept under its SKU, without the spaces around that.
 
 **Writing.**
@@ -114,6 +156,15 @@ the buyer's file:
   else, apart from a ' that guards a cell in a spreadsheet.
 - Unless the run stops, it reads to the end, and each product is either written or passed to the
   code that names it on standard error. The exit code isn't 0 if one was left out.
+
+**The costing sheet.**
+
+- What's written for a product reads back as CSV with one row for each tier, which has the same
+  product, start, price and currency as in the quote.
+- A row's figures are that order's, rounded as above. They add up, and the profit is never more than
+  the order earns. That they're spelled rightly, with two places, is only tested.
+- When a sheet is kept, each product that's quoted gets its rows, and nothing but those and the
+  header is passed to the sheet. The claims on the prices and the quote hold with or without one.
 
 The proofs stop at the libraries that split CSV into lines and cells, decode JSON and read a number
 from its digits, and at the call that sends text to standard output or a file. They don't rule out
@@ -130,10 +181,14 @@ a crash.
 - That in a damaged or badly filled list, each product is quoted from all of its rows or named, or
   else the run stops or warns at that line. Whole runs are compared with a plain reading of each
   line, on generated lists and on five kinds of slip at every byte of the example.
-- That a well-filled product gets a price at all, that later tiers start as early as they can, and
-  that each price is the customary one nearest to `margin_percent`. Only the minimum margin is
-  proved. These are compared with two separate models, one of them on lists of 10,000 products.
-- The header row, the number of places in a price, which cells get a ', that no product is written
+- That a well-filled product gets a price at all, that later tiers start as early as they can and
+  at the extra tiers too, and that each price is the customary one nearest to `margin_percent`. Only
+  the minimum margin is proved. These are compared with two separate models, one of them on lists of
+  10,000 products.
+- That `--costing` changes nothing in the quote, that each of the two goes to its own file, that
+  the sheet never replaces an input or the quote or reaches standard output, and that a failed run
+  leaves both files alone.
+- The header rows, the number of places in a price, which cells get a ', that no product is written
   twice, and that the quote holds nothing besides the header and those rows.
 - The words of messages and warnings, which failures exit with 1 or 2, and that `-o` leaves the old
   file or the whole new one.
