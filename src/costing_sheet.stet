@@ -2,7 +2,7 @@
 import big { Integer }
 import csv
 import system
-import ./costing { Route }
+import ./costing { Order, Route }
 import ./earnings { Earnings }
 import ./pricing { Product, is_charged }
 import ./sheet { Offer, Sheet, reads_as }
@@ -34,8 +34,10 @@ spec fn shows_tier(
 // The order pays the factory's cost for its own quantity, even if a later tier set its price.
 spec fn is_earned(earned: Earnings, tier: Tier, product: Product, route: Route) -> Bool {
   any at in 0..product.breaks.size {
+    cost = product.breaks[at].cost
+    order = Order { cartons: tier.cartons, carton: product.carton, cost, rebate: product.rebate }
     is_charged(product.breaks, at, tier.cartons * product.carton.units)
-      and earned.describe(tier.price, product.order(tier.cartons, product.breaks[at]), route)
+      and earned.describe(tier.price, order, route)
   }
 }
 
