@@ -2,12 +2,17 @@
 
 ## Open questions about the spec
 
-None.
+**May a promised price go below the minimum margin?** The ticket on `promised_prices` lowers every
+tier that's above the promise, but rule 1 and SPEC.md allow no price below the minimum margin, and the
+ticket doesn't lift that. So rule 1 wins: such a tier keeps its usual price, with a warning, and the
+buyer is quoted more than we promised. Should it come down as far as the minimum margin allows, or
+should the product be left out?
 
 ## Rules that must always hold
 
 1. We never quote below an order's outlay plus the minimum margin, by however little, for any order
    of whole cartons. The outlay is the goods less their rebate, the freight and the shipment's fees.
+   That holds even if we promised the buyer less.
 2. Ordering more never raises the unit price, and no two tiers have the same price.
 3. Every tier starts on a whole number of cartons, at or above the factory's minimum order.
 4. Every price has one of the buyer's customary endings.
@@ -21,6 +26,9 @@ None.
    than that order earns.
 10. `--costing` never changes the quote, and its figures reach neither the quote's file nor standard
     output.
+11. A promised price never raises the price of any order.
+12. A product without a promised price is quoted as if there were no promises.
+13. No product is quoted above its promised price without our being told.
 
 ## Other rules
 
@@ -49,6 +57,10 @@ None.
 - A row that's blank in all of the known columns is skipped.
 - The price that's aimed at is rounded up to four places before the nearest ending is chosen, and a
   tie goes up.
+- A tier comes down to a promised price only if every order from its start up then keeps the minimum
+  margin. Otherwise it keeps its usual price, and the product's other tiers still come down.
+- A promise also gets its one warning if no customary price is that low, or its product is left out.
+- A promised price in quotation marks, such as `"7.70"`, isn't a number, so the file is refused.
 - Prices are written with 0, 2, 3 or 4 places, whichever the buyer's steps and endings need.
 - Costs, fees, rates and measurements may have 9 places and reach about 9.2 billion. Prices may
   have 4 and reach 100 trillion. Anything beyond that is refused, and never rounded.
