@@ -194,7 +194,7 @@ fn Product.first_carton(self, at: Int) -> Count {
 }
 
 // The fewest cartons that hold `quantity` units.
-fn cartons_for(quantity: Count, carton: Carton) -> Count {
+pub fn cartons_for(quantity: Count, carton: Carton) -> Count {
   claim (result - 1) * carton.units < quantity <= result * carton.units
 
   quantity.ceil_div(carton.units)

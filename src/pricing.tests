@@ -1,4 +1,5 @@
 import ./costing { Figure, Money }
+import ./promises
 import ./rounding { Band }
 
 const box = Carton { units: 48, kg: 12, length_cm: 50, width_cm: 40, height_cm: 30 }
@@ -124,14 +125,17 @@ fn World.needed(self, cartons: Int, yuan: Int, margin: Int) -> Int {
 }
 
 // Prices are multiples of 0.25 below `coarse_from`, and then end in .49 or .99.
+fn World.is_usual(self, cents: Int) -> Bool {
+  if cents < @coarse_from * 100 { cents % 25 == 0 } else { cents % 50 == 49 }
+}
+
 fn World.price_for(self, cartons: Int, yuan: Int) -> Int {
   target = @needed(cartons, yuan, @min_margin + @extra_margin)
   floor = @needed(cartons, yuan, @min_margin)
   var best: Int? = none
   for cents in max(target / 100 - 100, 0)..target / 100 + 100 {
-    is_usual = if cents < @coarse_from * 100 { cents % 25 == 0 } else { cents % 50 == 49 }
     price = cents * 100
-    if not is_usual or price < floor { continue }
+    if not @is_usual(cents) or price < floor { continue }
     if best is some(other) and (other - target).abs() < (price - target).abs() { continue }
     best = price
   }
@@ -168,39 +172,43 @@ fn World.expected(self) -> List<(Int, Int)> {
   changes
 }
 
-test "a quote matches a model that prices every order" (world: World) {
-  product = Product {
-    min_order: world.min_order,
-    breaks: world.costs().map(((quantity, yuan)) => Break { quantity, cost: Figure(yuan) }),
+fn World.product(self) -> Product {
+  Product {
+    min_order: @min_order,
+    breaks: @costs().map(((quantity, yuan)) => Break { quantity, cost: Figure(yuan) }),
     carton: Carton {
-      units: world.per_carton,
-      kg: Figure(world.kg),
-      length_cm: Figure(100 * world.cbm),
+      units: @per_carton,
+      kg: Figure(@kg),
+      length_cm: Figure(100 * @cbm),
       width_cm: 200,
       height_cm: 50,
     },
-    rebate: Figure(world.rebate),
+    rebate: Figure(@rebate),
   }
+}
 
-  terms = Terms {
+fn World.terms(self) -> Terms {
+  Terms {
     route: Route {
-      exchange_rate: Figure(world.rate),
-      per_kg: Figure(world.per_kg),
-      per_cbm: Figure(world.per_cbm),
-      min_freight: Figure(20 * world.min_freight),
-      shipment_cny: Figure(world.shipment),
-      vat: Figure(world.rebate + world.unrefunded_vat),
+      exchange_rate: Figure(@rate),
+      per_kg: Figure(@per_kg),
+      per_cbm: Figure(@per_cbm),
+      min_freight: Figure(20 * @min_freight),
+      shipment_cny: Figure(@shipment),
+      vat: Figure(@rebate + @unrefunded_vat),
     },
-    margin: Figure(world.min_margin + world.extra_margin),
-    min_margin: Figure(world.min_margin),
+    margin: Figure(@min_margin + @extra_margin),
+    min_margin: Figure(@min_margin),
     bands: [
       Band { step: 0.25 },
-      Band { from: Money(world.coarse_from), step: 1, endings: [0.49, 0.99] },
+      Band { from: Money(@coarse_from), step: 1, endings: [0.49, 0.99] },
     ],
-    extra_tiers: world.extra_tiers.filter_map(extra => Count.of(try extra)).sorted(),
+    extra_tiers: @extra_tiers.filter_map(extra => Count.of(try extra)).sorted(),
   }
+}
 
-  found = quote(product, terms) else panic("these prices are small")
+test "a quote matches a model that prices every order" (world: World) {
+  found = quote(world.product(), world.terms()) else panic("these prices are small")
   expect found.map(tier => (Int(tier.cartons), tier.price.units)) == world.expected()
 
   // Every order pays for itself, and not just those at which a tier may start.
@@ -208,5 +216,38 @@ test "a quote matches a model that prices every order" (world: World) {
     cost = world.cost_for(cartons) else continue
     tier = found.last_where(tier => tier.cartons <= cartons) else panic("this order has no price")
     expect tier.price.units >= world.needed(cartons, cost.1, world.min_margin)
+  }
+}
+
+// Lowers each of the usual tiers that's above the promise, unless some order would then lose.
+fn World.expected_after(self, promised: Int) -> List<(Int, Int)> {
+  var cents = promised / 100
+  while not @is_usual(cents) { cents -= 1 }
+
+  var last_loss = 0
+  for cartons in 1..=70 {
+    cost = @cost_for(cartons) else continue
+    if cents * 100 < @needed(cartons, cost.1, @min_margin) { last_loss = cartons }
+  }
+
+  var changes = @expected().map(((cartons, price)) => {
+    (cartons, if price > promised and cartons > last_loss { cents * 100 } else { price })
+  })
+
+  changes.dedup_by(change => change.1)
+  changes
+}
+
+test "a promise matches a model that tries it on every order" (world: World, offset: Some) {
+  (product, terms) = (world.product(), world.terms())
+  usual = quote(product, terms) else panic("these prices are small")
+  for tier in usual {
+    // These run from below the minimum margin to above the usual price.
+    for percent in [30, 55, 70, 80, 90, 100] {
+      promised = Price(Money.units(tier.price.units * percent / 100 + offset * 100))
+      found = promises.apply(promised, usual, product, terms)
+      expect found.map(it => (Int(it.cartons), it.price.units))
+        == world.expected_after(promised.units)
+    }
   }
 }

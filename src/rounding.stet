@@ -63,7 +63,8 @@ fn round_up(price: Price, bands: Bands) -> Money {
   last.at_or_above(max(price, last.from))
 }
 
-fn round_down(price: Price, bands: Bands) -> Price? {
+// Returns the highest customary price that isn't above `price`, if there is one.
+pub fn round_down(price: Price, bands: Bands) -> Price? {
   claim if result is some(rounded) { rounded <= price and is_customary(rounded, bands) }
   claim every other: Price {
     if other <= price and is_customary(other, bands) {
