@@ -1,7 +1,7 @@
 // Reads the JSON file that holds one buyer's terms.
-import json { Json }
+import json { Json, RawJson }
 import unicode
-import ./costing { Carton, Charge, Count, Margin, Percent, Positive, Route }
+import ./costing { Carton, Charge, Count, Margin, Percent, Positive, Price, Route }
 import ./pricing { Terms }
 import ./rounding { Band, Bands }
 
@@ -9,8 +9,14 @@ pub type Currency = Text
   where it.size == 3 and it.bytes.all(letter => letter is 'A'..='Z'),
     "must be three capital letters, such as USD"
 
-// `cartons` has the products that this buyer doesn't take in the factory's carton, by SKU.
-pub data Buyer { currency: Currency, terms: Terms, cartons: Map<Text, Carton> }
+// Both maps are by SKU. `cartons` has the products that this buyer doesn't take in the factory's
+// carton, and `promised_prices` has the most that we said a unit would cost.
+pub data Buyer {
+  currency: Currency,
+  terms: Terms,
+  cartons: Map<Text, Carton>,
+  promised_prices: Map<Text, Price> = Map(),
+}
 
 // The rates and the margin have no default, so that a forgotten line can't lower every price.
 data BuyerFile {
@@ -26,17 +32,26 @@ data BuyerFile {
   rounding: Bands = [Band { step: 0.01 }],
   extra_tiers: List<Count> = [],
   cartons: Map<Text, Carton> = Map(),
+  promised_prices: Map<Text, RawJson> = Map(),
 }
   where (min_margin_percent else margin_percent) <= margin_percent,
     "min_margin_percent can't be above margin_percent"
 
 BuyerFile is Json
 
-// Two of the buyer's cartons have SKUs that differ only in the spaces around them.
-pub data RepeatedSku { sku: Text }
+// Two entries of a setting have SKUs that differ only in the spaces around them.
+pub data RepeatedSku { setting: Text, sku: Text }
 
 pub RepeatedSku is Shown {
-  fn text(self) -> Text { "\"cartons\": has \"{@sku}\" twice" }
+  fn text(self) -> Text { "\"{@setting}\": has \"{@sku}\" twice" }
+}
+
+pub data BadPromise { sku: Text }
+
+pub BadPromise is Shown {
+  fn text(self) -> Text {
+    "\"promised_prices\": the price of \"{@sku}\" must be a number above 0 and up to 100 trillion, with at most 4 places"
+  }
 }
 
 spec fn has_settings(buyer: Buyer, file: BuyerFile) -> Bool {
@@ -52,13 +67,13 @@ spec fn has_settings(buyer: Buyer, file: BuyerFile) -> Bool {
     and terms.min_margin == (file.min_margin_percent else file.margin_percent)
     and terms.bands == file.rounding
     and (every count: Count { terms.extra_tiers.has(count) == file.extra_tiers.has(count) })
-    and has_cartons(buyer.cartons, file.cartons)
+    and has_entries(buyer.cartons, file.cartons)
 }
 
-// Says whether each carton that's `written`, and no other, is under its SKU as the list's reader
+// Says whether each entry that's `written`, and no other, is under its SKU as the list's reader
 // would give it.
-spec fn has_cartons(by_sku: Map<Text, Carton>, written: Map<Text, Carton>) -> Bool {
-  (every sku, carton in written { by_sku.get(unicode.trim(sku)) == carton }) and every sku: Text {
+spec fn has_entries<T: Equal>(by_sku: Map<Text, T>, written: Map<Text, T>) -> Bool {
+  (every sku, entry in written { by_sku.get(unicode.trim(sku)) == entry }) and every sku: Text {
     if by_sku.has(sku) {
       any spelling, _ in written { unicode.trim(spelling) == sku }
     }
@@ -90,17 +105,35 @@ pub fn parse(source: [u8]) -> Buyer {
     extra_tiers,
   }
 
-  Buyer { currency: file.currency, terms, cartons: trim_skus(file.cartons) }
+  Buyer {
+    currency: file.currency,
+    terms,
+    cartons: trim_skus("cartons", file.cartons),
+    promised_prices: trim_skus("promised_prices", read_promises(file.promised_prices)),
+  }
 }
 
-fn trim_skus(written: Map<Text, Carton>) -> Map<Text, Carton> {
-  claim if succeeds { has_cartons(result, written) }
+fn read_promises(written: Map<Text, RawJson>) -> Map<Text, Price> {
+  var prices = Map<Text, Price>()
+  for sku, value in written { prices[sku] = promise_in(value) else fail BadPromise { sku } }
+  prices
+}
 
-  var by_sku = Map<Text, Carton>()
-  for spelling, carton in written {
+// Decoding alone would also take a text such as "7.70".
+fn promise_in(value: RawJson) -> Price? {
+  number = try json.Number.of(value.text())
+  price = try json.try_decode<Price>(number.source)
+  if price > 0 { price } else { none }
+}
+
+fn trim_skus<T: Copy + Equal>(setting: Str, written: Map<Text, T>) -> Map<Text, T> {
+  claim if succeeds { has_entries(result, written) }
+
+  var by_sku = Map<Text, T>()
+  for spelling, entry in written {
     sku = unicode.trim(spelling)
-    if by_sku.has(sku) { fail RepeatedSku { sku } }
-    by_sku[sku] = carton
+    if by_sku.has(sku) { fail RepeatedSku { setting, sku } }
+    by_sku[sku] = entry
   }
 
   by_sku

@@ -97,3 +97,48 @@ test "rounding rules that leave a price in doubt are refused" {
   expect refusal(required + `, "rounding": [{"step": 1, "endings": [99]}]`)
     == `"rounding[0]": needs endings that are less than its step`
 }
+
+fn with_promises(entries: Str) -> Text { "{required}, \"promised_prices\": {entries}" }
+
+test "a promised price is kept exactly, under its SKU without the spaces" {
+  (written, price): (Str, Price) = each(
+    ("7.70", 7.7),
+    (" 7 ", 7),
+    ("0.0001", 0.0001),
+    ("7.700000", 7.7),
+    ("1e-4", 0.0001),
+    ("99999999999999.9999", 99_999_999_999_999.9999),
+    ("100000000000000", 100_000_000_000_000),
+    ("1E+14", 100_000_000_000_000),
+  )
+  buyer = parse("\{{with_promises("\{\"\u{3000}A \": {written}, \"a\": 5}")}}")
+  expect buyer.promised_prices == Map.of_pairs([("A", price), ("a", 5)])
+}
+
+test "anything else is no promised price" {
+  written = each(
+    "0",
+    "-0",
+    "-7.7",
+    "7.70001",
+    "1e-5",
+    "100000000000000.0001",
+    "1e30",
+    "1e999999999999",
+    `"7.70"`,
+    `"ask"`,
+    "null",
+    "true",
+    "[7.7]",
+    `{"price": 7.7}`,
+  )
+  expect refusal(with_promises("\{\"B\": 1, \"A\": {written}}"))
+    == `"promised_prices": the price of "A" must be a number above 0 and up to 100 trillion, with at most 4 places`
+}
+
+test "promised prices are an object, with one entry for a SKU" {
+  expect refusal(with_promises(`{}`)) == "accepted"
+  expect refusal(with_promises(`{"A": 7.7, "A ": 7.7}`)) == `"promised_prices": has "A" twice`
+  expect refusal(with_promises(each(`{"A": 7.7, "A": 7.6}`, "null", "7.7", `[["A", 7.7]]`)))
+    .starts_with(`"promised_prices`)
+}
