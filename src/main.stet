@@ -11,6 +11,7 @@ import ./costing_sheet
 import ./price_list { Listing, Unreadable }
 import ./pricing { Product }
 import ./products { Refusal }
+import ./promises
 import ./rules
 import ./sheet { Offer, Sheet }
 
@@ -44,13 +45,18 @@ fn offer_for(listing: Listing, buyer: Buyer) -> Priced {
 
   first = listing.rows[0]
   product = products.parse(listing, buyer.cartons.get(listing.sku()), buyer.terms.route.vat)
-  tiers = pricing.quote(product, buyer.terms)
+  var tiers = pricing.quote(product, buyer.terms)
     else fail Refusal { line: first.line, reason: "its price would be above 100 trillion" }
   proof rules.quote_never_loses(listing, product, buyer.terms)
   if product.first_rise() is some(quantity) {
     tell(
       "line {first.line}: warning: the cost of \"{listing.sku()}\" rises at {quantity} units, which may raise the price of smaller orders too"
     )
+  }
+
+  if buyer.promised_prices.get(listing.sku()) is some(promised) {
+    tiers = promises.apply(promised, tiers, product, buyer.terms)
+    if tiers[0].price > promised { tell_above_promise(listing) }
   }
 
   offer = Offer {
@@ -127,6 +133,10 @@ fn write_quote(
   while next_listing(edit input, edit reader) is some(listing) {
     priced = offer_for(listing, buyer) catch refusal {
       tell_left_out(listing, refusal)
+      if buyer.promised_prices.has(listing.sku()) {
+        tell_unused_promise(listing.sku(), "can't be quoted")
+      }
+
       left_out += 1
       continue
     }
@@ -144,6 +154,10 @@ fn write_quote(
     }
   }
 
+  for sku, _ in buyer.promised_prices {
+    if not reader.has_seen(sku) { tell_unused_promise(sku, "isn't in the list") }
+  }
+
   left_out
 }
 
@@ -155,6 +169,16 @@ fn record(text: Text, add_costing: fn([u8]) fails io.Error) { add_costing(text) 
 
 fn tell_left_out(listing: Listing, refusal: Refusal) {
   tell("line {refusal.line}: {refusal.reason}, so \"{listing.sku()}\" is left out")
+}
+
+fn tell_above_promise(listing: Listing) {
+  tell(
+    "line {listing.rows[0].line}: warning: \"{listing.sku()}\" has a tier above its promised price, since no customary price that low keeps the minimum margin"
+  )
+}
+
+fn tell_unused_promise(sku: Str, reason: Str) {
+  tell("warning: the buyer has a promised price for \"{sku}\", which {reason}")
 }
 
 fn tell_doubtful(line: Int) {

@@ -592,6 +592,138 @@ test "whichever change to the disk fails, each file is whole, and a stale sheet 
   })
 }
 
+// Writes order.json, for a buyer whose margin may go down to 10%.
+fn write_promises(entries: Str, more: Str = "") {
+  write_buyer("\"min_margin_percent\": 10, \"promised_prices\": {entries}{more}")
+}
+
+// Without a promise, the lamp is 7.81, 7.56 and 6.56. The least that it can be is 6.95, 6.73 and
+// 5.84.
+const lamp_list = full_header + """
+  A,Lamp,100,100,42,10,5,40,30,20,
+  ,,,500,40.6,,,,,,
+  ,,,1000,35,,,,,,
+
+  """
+
+const fan_row = "B,Fan,100,100,70,10,5,40,30,20,\n"
+const fan_quote = "B,Fan,10,10,100,12.81,USD\n"
+
+// A blank stands for a tier that has merged with the one before.
+fn lamp_at(prices: [Str]) -> Text {
+  var quote = Text(quote_header)
+  for at, cartons in [10, 50, 100] {
+    if prices[at] != "" {
+      quote.add("A,Lamp,10,{cartons},{10 * cartons},{prices[at]},USD\n")
+    }
+  }
+
+  quote
+}
+
+test "a promise lowers just the tiers above it, and just for its own product" with scenarios {
+  (entries, prices) = each(
+    (`{"A": 7.7}`, ["7.70", "7.56", "6.56"]),
+    (`{"A": 7.5}`, ["7.50", "", "6.56"]),
+    (`{"A": 7.81, "B": 15}`, ["7.81", "7.56", "6.56"]),
+    (`{"A": 6.95}`, ["6.95", "", "6.56"]),
+  )
+  with_tool(() => {
+    write_promises(entries)
+    expect run_command("order.json", input: lamp_list + fan_row)
+      == CommandResult { stdout: lamp_at(prices) + fan_quote }
+  })
+}
+
+test "a promise goes down to a customary price, even in a lower band" with scenarios {
+  with_tool(() => {
+    write_promises(
+      `{"A": 7.7425, "B": 12.5}`,
+      `, "rounding": [{"step": 0.1, "endings": [0.05, 0.09]}, {"from": 12, "step": 1, "endings": [0.99]}]`,
+    )
+    expect run_command("order.json", input: lamp_list + fan_row)
+      == CommandResult { stdout: lamp_at(["7.69", "7.55", "6.55"]) + "B,Fan,10,10,100,11.99,USD\n" }
+  })
+}
+
+test "a promise allows for the rebate, and merges an extra tier" with scenarios {
+  list = lamp_list.replace("notes", "rebate_percent").replace("30,20,", "30,20,13")
+  with_tool(() => {
+    write_promises(`{"A": 7.2}`, `, "shipment_cny": 350, "extra_tiers": [20]`)
+    expect run_command("order.json", input: list)
+      == CommandResult { stdout: lamp_at(["7.20", "6.85", "5.91"]) }
+  })
+}
+
+test "a promise for a SKU that isn't in the list gets a warning" with scenarios {
+  with_tool(() => {
+    write_promises(`{" A ": 7.56, "LP-999": 5}`)
+    expect run_command("order.json", input: lamp_list) == CommandResult {
+      stdout: lamp_at(["7.56", "", "6.56"]),
+      stderr: "export-quote: warning: the buyer has a promised price for \"LP-999\", which isn't in the list\n",
+    }
+  })
+}
+
+test "a promise never takes a tier below the minimum margin, and gets one warning" with scenarios {
+  (promised, prices) = each(
+    ("6.9499", ["7.81", "6.94", "6.56"]),
+    ("6", ["7.81", "7.56", "6.00"]),
+    ("5.83", ["7.81", "7.56", "6.56"]),
+    ("0.0001", ["7.81", "7.56", "6.56"]),
+  )
+  with_tool(() => {
+    write_promises("\{\"A\": {promised}}")
+    expect run_command("order.json", input: lamp_list) == CommandResult {
+      stdout: lamp_at(prices),
+      stderr: "export-quote: line 2: warning: \"A\" has a tier above its promised price, since no customary price that low keeps the minimum margin\n",
+    }
+  })
+}
+
+test "a promise for a product that's left out gets a warning" with scenarios {
+  with_tool(() => {
+    write_promises(`{"A": 7.7}`)
+    expect run_command("order.json", input: lamp_list.replace("40.6", "") + fan_row)
+      == CommandResult {
+        exit_code: 1,
+        stdout: quote_header + fan_quote,
+        stderr: """
+          export-quote: line 3: cost_cny is blank, so "A" is left out
+          export-quote: warning: the buyer has a promised price for "A", which can't be quoted
+          export-quote: the quote lacks 1 product
+
+          """,
+      }
+  })
+}
+
+test "nothing is saved if a promise is bad or repeated" with scenarios {
+  with_tool(() => {
+    write_promises(each(`{"A": 0}`, `{"A": 7.7, "A ": 7.6}`))
+    outcome = run_command("order.json -o q.csv", input: lamp_list)
+    expect outcome.exit_code == 2 and outcome.stdout == "" and has_files(none, none)
+    expect outcome.stderr.contains("promised_prices")
+  })
+}
+
+test "the costing sheet shows what a promised price earns" with scenarios {
+  with_tool(() => {
+    write_promises(`{"A": 7.7}`)
+    scenarios.write_file("list.csv", lamp_list)
+    expect run_command(save_both_command) == CommandResult {}
+    expect has_files(
+      "\u{feff}" + lamp_at(["7.70", "7.56", "6.56"]),
+      costing_header + """
+        A,Lamp,10,100,7.70,USD,770.00,600.00,0.00,25.00,0.00,145.00,18.83
+        A,Lamp,50,500,7.56,USD,3780.00,2900.00,0.00,125.00,0.00,755.00,19.97
+        A,Lamp,100,1000,6.56,USD,6560.00,5000.00,0.00,250.00,0.00,1310.00,19.96
+
+        """,
+    )
+  })
+}
+
 test "a damaged file is quoted or reported, and never crashes the program" (
   is_list: Bool,
   position: u16,
