@@ -1,12 +1,14 @@
 // A slow, plain reading of a price list, which says what a run has to print however the list is
 // damaged. It takes each line for a row, so no stray quotation mark can hide one from it. Of the
-// program's code it uses only `pricing.quote`, which has its own proofs and model.
+// program's code it uses only `pricing.quote` and `promises.apply`, which have their own proofs and
+// models.
 import csv
 import unicode
 import server/scenarios { CommandResult }
 import ./buyers { Buyer }
 import ./costing { Carton, Count, Figure, Money, Percent, Positive }
 import ./pricing { Break, Product }
+import ./promises
 
 // This stands for a line break that really is inside a cell.
 pub const cell_break = "¶"
@@ -131,7 +133,12 @@ fn quoted_rows(rows: [Row], buyer: Buyer) -> List<List<Text>>? {
   rebate: Percent = if written.is_empty() { 0 } else { try Percent.of(try Figure.read(written)) }
   if rebate > buyer.terms.route.vat { return none }
 
-  tiers = try pricing.quote(Product { min_order, breaks, carton, rebate }, buyer.terms)
+  product = Product { min_order, breaks, carton, rebate }
+  var tiers = try pricing.quote(product, buyer.terms)
+  if buyer.promised_prices.get(sku) is some(promised) {
+    tiers = promises.apply(promised, tiers, product, buyer.terms)
+  }
+
   tiers.map(tier => [
     sku,
     name,

@@ -788,6 +788,20 @@ test "in a badly filled or damaged list, each product is quoted whole or reporte
   })
 }
 
+test "in a badly filled list, each promise goes to its own product" (
+  mistakes: [Mistake?; 3],
+  turn: Column,
+) with scenarios {
+  list = sloppy_list(mistakes.filter_map(it => it), turn, :undamaged, "\n")
+  terms =
+    example_buyer.replace(`"cartons"`, `"promised_prices": {"B": 8.3, "PB-310": 27}, "cartons"`)
+  with_tool(() => {
+    scenarios.write_file("buyer.json", terms)
+    outcome = run_command("buyer.json", input: list.replace(cell_break, "\n"))
+    check_run(list, buyers.parse(terms), outcome)
+  })
+}
+
 test "--costing changes nothing else about a run, and has a row for each of the quote's" (
   mistakes: [Mistake?; 3],
   turn: Column,

@@ -59,12 +59,12 @@ def order_costs(product, buyer, cartons):
             Fraction(buyer.get("shipment_cny", 0)) / buyer["currency_in_yuan"])
 
 
-def expected_tiers(product, buyer):
+def expected_tiers(product, buyer, promised):
     units = product["carton"][0]
     starts = {math.ceil(Fraction(max(each, product["moq"]), units)) for each, _ in product["breaks"]}
     smallest = min(starts)
     starts |= {each for each in buyer.get("extra_tiers", []) if each > smallest}
-    start_by_price, highest = {}, 0
+    start_by_price, floor_from, highest, highest_floor = {}, {}, 0, 0
     for cartons in sorted(starts, reverse=True):
         goods, rebate, freight, shipment = order_costs(product, buyer, cartons)
         landed = (goods - rebate + freight + shipment) / (cartons * units)
@@ -73,6 +73,12 @@ def expected_tiers(product, buyer):
         allowed = [price for price in nearby_prices(target, buyer["rounding"]) if price >= floor]
         highest = max(highest, min(allowed, key=lambda price: (abs(price - target), -price)))
         start_by_price[highest] = cartons
+        floor_from[cartons] = highest_floor = max(highest_floor, floor)
+    if promised:
+        lowered = max(price for price in nearby_prices(promised, buyer["rounding"]) if price <= promised)
+        usual, start_by_price = start_by_price, {}
+        for price, cartons in usual.items():  # The largest orders come first.
+            start_by_price[lowered if price > promised and lowered >= floor_from[cartons] else price] = cartons
     return sorted((cartons, cartons * units, price) for price, cartons in start_by_price.items())
 
 
@@ -113,8 +119,9 @@ def check(buyer, products, has_costing=False):
         carton = ",".join(map(str, product["carton"]))
         for quantity, cost in rng.sample(product["breaks"], len(product["breaks"])):
             lines.append(f"{sku},Widget,{product['moq']},{quantity},{cost},SECRET,{carton}{rebate}")
-    output = subprocess.run([os.environ["PROGRAM"], "buyer.json"], input="\n".join(lines),
-                            capture_output=True, text=True, check=True).stdout
+    run = subprocess.run([os.environ["PROGRAM"], "buyer.json"], input="\n".join(lines),
+                         capture_output=True, text=True, check=True)
+    output = run.stdout
     assert "SECRET" not in output
 
     quoted = {}
@@ -123,8 +130,12 @@ def check(buyer, products, has_costing=False):
         quoted.setdefault(row["sku"], []).append(tier)
     assert list(quoted) == list(products)
     exact_buyer = json.loads(json.dumps(buyer), parse_float=Fraction)
+    promises = exact_buyer.get("promised_prices", {})
     for sku, product in products.items():
-        assert quoted[sku] == expected_tiers(product, exact_buyer), (sku, product, quoted[sku])
+        assert quoted[sku] == expected_tiers(product, exact_buyer, promises.get(sku)), (sku, product, quoted[sku])
+    warned = [line.split('"')[1] for line in run.stderr.splitlines() if "promised price" in line]
+    assert sorted(warned) == sorted(sku for sku, price in promises.items()
+                                    if sku not in quoted or quoted[sku][0][2] > price)
     if has_costing:
         check_costing(exact_buyer, products, "\n".join(lines), output)
 
@@ -182,3 +193,15 @@ for each_buyer in BUYERS + [AT_COST]:
 # Many extra tiers fall among many breaks.
 check({**AT_COST, **ORDER_TERMS, "extra_tiers": rng.sample(range(1, 10**6), 10_000)},
       {"LONG": make_product(10_000, "9")}, has_costing=True)
+
+# Most products have a promise near one of their usual prices, which may be too low to keep.
+for each_buyer in BUYERS:
+    terms = {**each_buyer, **ORDER_TERMS, "min_margin_percent": 2}
+    exact_terms = json.loads(json.dumps(terms), parse_float=Fraction)
+    catalog = {f"P-{number}": make_product(rng.randint(1, 6), "9") for number in range(400)}
+    catalog["LONG"] = make_product(1_000, "9")
+    promises = {"UNLISTED": 5}
+    for sku in list(catalog)[50:]:
+        _, _, usual = rng.choice(expected_tiers(catalog[sku], exact_terms, None))
+        promises[sku] = round(float(usual) * rng.uniform(0.7, 1.1), 4)
+    check({**terms, "promised_prices": promises}, catalog, has_costing=True)
