@@ -68,6 +68,19 @@ spec fn has_settings(buyer: Buyer, file: BuyerFile) -> Bool {
     and terms.bands == file.rounding
     and (every count: Count { terms.extra_tiers.has(count) == file.extra_tiers.has(count) })
     and has_entries(buyer.cartons, file.cartons)
+    and has_promises(buyer.promised_prices, file.promised_prices)
+}
+
+// Says whether each price that's `written`, and no other, is under its SKU and is above 0.
+spec fn has_promises(by_sku: Map<Text, Price>, written: Map<Text, RawJson>) -> Bool {
+  (every sku, value in written {
+    by_sku.get(unicode.trim(sku)) is some(price) and price > 0 and promise_in(value) == price
+  })
+    and every sku: Text {
+      if by_sku.has(sku) {
+        any spelling, _ in written { unicode.trim(spelling) == sku }
+      }
+    }
 }
 
 // Says whether each entry that's `written`, and no other, is under its SKU as the list's reader
@@ -114,6 +127,12 @@ pub fn parse(source: [u8]) -> Buyer {
 }
 
 fn read_promises(written: Map<Text, RawJson>) -> Map<Text, Price> {
+  claim if succeeds {
+    (every sku: Text { result.has(sku) == written.has(sku) }) and every sku, value in written {
+      result.get(sku) is some(price) and price > 0 and promise_in(value) == price
+    }
+  }
+
   var prices = Map<Text, Price>()
   for sku, value in written { prices[sku] = promise_in(value) else fail BadPromise { sku } }
   prices

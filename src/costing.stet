@@ -186,6 +186,14 @@ pub spec fn Costs.are_covered(self, price: Int, margin: Margin) -> Bool {
   price * @takings_per_step.value() * (all - margin.units) >= @total.value() * all
 }
 
+// Says whether selling at `price` a unit leaves at least `margin`.
+pub fn Costs.allows(self, price: Price, margin: Margin) -> Bool {
+  claim result == @are_covered(price.units, margin)
+
+  income = @takings_per_step.mul_int(price.units).mul_int((100 - margin).units)
+  income.compare(@total.mul_int(100 * figure_scale)) >= 0
+}
+
 // Returns the lowest unit price that leaves `margin`, or none if that's too large for a Price.
 pub fn Costs.lowest_price(self, margin: Margin) -> Price? {
   proved require @total.value() > 0 and @takings_per_step.value() > 0

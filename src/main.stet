@@ -42,12 +42,22 @@ data Priced { offer: Offer, product: Product }
 fn offer_for(listing: Listing, buyer: Buyer) -> Priced {
   claim if succeeds { rules.keeps_rules(result.offer, listing, buyer) }
   claim if succeeds { rules.lists_product(listing, buyer, result.product) }
+  claim if succeeds {
+    pricing.quote(result.product, buyer.terms) is some(usual)
+      and rules.follows_promise(result.offer, usual, result.product, buyer)
+  }
+
+  // There's one warning if any tier is above the promise, and otherwise none.
+  claim if succeeds {
+    is_above = buyer.promised_prices.get(listing.sku()) is some(promised)
+      and any tier in result.offer.tiers { tier.price > promised }
+    tell_above_promise.calls.size == if is_above { 1 } else { 0 }
+  }
 
   first = listing.rows[0]
   product = products.parse(listing, buyer.cartons.get(listing.sku()), buyer.terms.route.vat)
   var tiers = pricing.quote(product, buyer.terms)
     else fail Refusal { line: first.line, reason: "its price would be above 100 trillion" }
-  proof rules.quote_never_loses(listing, product, buyer.terms)
   if product.first_rise() is some(quantity) {
     tell(
       "line {first.line}: warning: the cost of \"{listing.sku()}\" rises at {quantity} units, which may raise the price of smaller orders too"
@@ -59,6 +69,7 @@ fn offer_for(listing: Listing, buyer: Buyer) -> Priced {
     if tiers[0].price > promised { tell_above_promise(listing) }
   }
 
+  proof rules.quote_never_loses(tiers, listing, product, buyer.terms)
   offer = Offer {
     sku: listing.sku(),
     name: first.cell(:name),

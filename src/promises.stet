@@ -1,17 +1,85 @@
 // Lowers a product's tiers to a price that we promised the buyer, where the minimum margin allows.
-import ./costing { Count, Price }
-import ./pricing { Product, Terms }
-import ./rounding
-import ./tiers { Tier }
+import ./costing { Count, Price, keeps_margin }
+import ./pricing { Product, Terms, is_charged }
+import ./rounding { Bands, is_customary }
+import ./tiers { Tier, gets_cheaper, is_paid }
+
+part proofs/promises
+
+// Says whether `price` leaves the minimum margin on an order of this many cartons.
+spec fn pays_at(price: Price, cartons: Count, product: Product, terms: Terms) -> Bool {
+  every at in 0..product.breaks.size {
+    if is_charged(product.breaks, at, cartons * product.carton.units) {
+      order = product.order(cartons, product.breaks[at])
+      keeps_margin(price.units, order, terms.route, terms.min_margin)
+    }
+  }
+}
+
+// The same, for every order from `start` cartons up.
+pub spec fn pays_from(price: Price, start: Count, product: Product, terms: Terms) -> Bool {
+  every cartons: Count {
+    if cartons >= start { pays_at(price, cartons, product, terms) }
+  }
+}
+
+// What has to be true of a product's tiers, with a promise or without.
+spec fn are_sound(quoted: [Tier], product: Product, terms: Terms) -> Bool {
+  quoted.size > 0 and gets_cheaper(quoted) and every tier in quoted {
+    tier.cartons * product.carton.units >= product.breaks[0].quantity
+      and is_customary(tier.price, terms.bands)
+      and pays_from(tier.price, tier.cartons, product, terms)
+  }
+}
+
+// Says whether `price` is the highest customary price that isn't above the promise.
+spec fn stands_in(price: Price, promised: Price, bands: Bands) -> Bool {
+  price <= promised and is_customary(price, bands) and every other: Price {
+    if price < other <= promised { not is_customary(other, bands) }
+  }
+}
+
+// Says whether `price` is what the promise makes of this tier's.
+spec fn becomes(tier: Tier, price: Price, promised: Price, product: Product, terms: Terms) -> Bool {
+  can_lower = tier.price > promised and any lower: Price {
+    stands_in(lower, promised, terms.bands) and pays_from(lower, tier.cartons, product, terms)
+  }
+
+  if can_lower { stands_in(price, promised, terms.bands) } else { price == tier.price }
+}
+
+// Says whether each order pays what the promise makes of its usual tier, and never more than usual.
+pub spec fn is_applied(
+  quoted: [Tier],
+  promised: Price,
+  usual: [Tier],
+  product: Product,
+  terms: Terms,
+) -> Bool {
+  every cartons: Count {
+    every was in 0..usual.size {
+      every now in 0..quoted.size {
+        if is_paid(usual, was, cartons) and is_paid(quoted, now, cartons) {
+          quoted[now].price <= usual[was].price
+            and becomes(usual[was], quoted[now].price, promised, product, terms)
+        }
+      }
+    }
+  }
+}
 
 // `usual` is the product's quote without the promise. A tier keeps its price if any order from its
 // start up would otherwise lose the minimum margin.
 pub fn apply(promised: Price, usual: [Tier], product: Product, terms: Terms) -> List<Tier> {
+  proved require are_sound(usual, product, terms)
+  claim are_sound(result, product, terms) and result[0].cartons == usual[0].cartons
+  claim is_applied(result, promised, usual, product, terms)
+
   price = rounding.round_down(promised, terms.bands) else return copy usual
 
   // An order only gets dearer by the unit at a break, so the orders in between needn't be tried.
   last_loss = last_losing_break(price, product, terms)
-  tiers.merge(usual.map(tier => {
+  drafts = usual.map(tier => {
     if tier.price > promised
         and tier.cartons > last_loss
         and can_afford(price, tier.cartons, product, terms) {
@@ -19,12 +87,45 @@ pub fn apply(promised: Price, usual: [Tier], product: Product, terms: Terms) -> 
     } else {
       tier
     }
-  }))
+  })
+
+  prove every tier in usual {
+    pays_from(price, tier.cartons, product, terms)
+      == (tier.cartons > last_loss and pays_at(price, tier.cartons, product, terms))
+  } by {
+    breaks_decide(price, tier.cartons, last_loss, product, terms)
+  }
+
+  prove every at in 0..usual.size {
+    drafts[at].cartons == usual[at].cartons
+      and drafts[at].price
+        == if usual[at].price > promised and pays_from(price, usual[at].cartons, product, terms) {
+          price
+        } else {
+          usual[at].price
+        }
+  }
+
+  prove stands_in(price, promised, terms.bands)
+  merged = tiers.merge(drafts)
+  prove tiers.never_rises(drafts)
+  prove every at in 0..usual.size {
+    becomes(usual[at], drafts[at].price, promised, product, terms)
+  }
+
+  proof merging_keeps_prices(drafts, merged)
+  merged
 }
 
 // The most cartons at which a break begins and `price` is too low, or 0 if there's no such break.
 fn last_losing_break(price: Price, product: Product, terms: Terms) -> Int {
-  for factory in reverse product.breaks {
+  claim is_last_loss(result, price, product, terms)
+
+  for at, factory in reverse product.breaks {
+    invariant every later in at..product.breaks.size {
+      pays_at(price, start_of(product.breaks[later], product), product, terms)
+    }
+
     cartons = pricing.cartons_for(factory.quantity, product.carton)
     if not can_afford(price, cartons, product, terms) { return cartons }
   }
@@ -34,6 +135,9 @@ fn last_losing_break(price: Price, product: Product, terms: Terms) -> Int {
 
 // Says whether `price` leaves the minimum margin on an order of exactly this many cartons.
 fn can_afford(price: Price, cartons: Count, product: Product, terms: Terms) -> Bool {
-  costs = product.order(cartons, product.break_for(cartons)).costs(terms.route)
-  costs.lowest_price(terms.min_margin) is some(floor) and price >= floor
+  claim result == pays_at(price, cartons, product, terms)
+
+  factory = product.break_for(cartons)
+  proof only_one_is_charged(product.breaks, cartons * product.carton.units)
+  product.order(cartons, factory).costs(terms.route).allows(price, terms.min_margin)
 }

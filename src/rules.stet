@@ -1,10 +1,11 @@
-// Rules 1 to 4 of NOTES.md, said of the cells in the factory's list and not of what the code made
-// of them. Nothing here runs.
+// Rules 1 to 4, 11 and 12 of NOTES.md, said of the cells in the factory's list and not of what the
+// code made of them. Nothing here runs.
 import ./buyers { Buyer }
 import ./costing { Carton, Count, Order, Percent, keeps_margin }
 import ./price_list { Column, Listing }
 import ./pricing { Break, Breaks, Product, Terms, is_charged }
 import ./products { agrees, has_break, has_count, lists_breaks, lists_rebate, ships_in }
+import ./promises { pays_from }
 import ./rounding { is_customary }
 import ./sheet { Offer }
 import ./tiers { Tier, gets_cheaper }
@@ -27,6 +28,14 @@ pub spec fn keeps_rules(offer: Offer, listing: Listing, buyer: Buyer) -> Bool {
           }
         }
     }
+}
+
+// Says whether the offer is the `usual` one, apart from any price that was promised for its SKU.
+pub spec fn follows_promise(offer: Offer, usual: [Tier], product: Product, buyer: Buyer) -> Bool {
+  match buyer.promised_prices.get(offer.sku) {
+    none => offer.tiers == usual
+    some(promised) => promises.is_applied(offer.tiers, promised, usual, product, buyer.terms)
+  }
 }
 
 // Says whether `product` has the listing's costs and rebate, and the carton that it ships in.
@@ -85,14 +94,12 @@ pub spec fn never_loses(
   }
 }
 
-// Carries what `pricing.quote` claims about a product's breaks over to the rows that they came
-// from.
-pub proof fn quote_never_loses(listing: Listing, product: Product, terms: Terms) {
+// Carries what's claimed about a product's breaks over to the rows that they came from.
+pub proof fn quote_never_loses(quoted: [Tier], listing: Listing, product: Product, terms: Terms) {
   require lists_breaks(listing, product.breaks)
-  claim if pricing.quote(product, terms) is some(quoted) {
-    every tier in quoted {
-      never_loses(tier, listing, product.carton, product.rebate, terms)
-    }
+  require every tier in quoted { pays_from(tier.price, tier.cartons, product, terms) }
+  claim every tier in quoted {
+    never_loses(tier, listing, product.carton, product.rebate, terms)
   }
 
   breaks = product.breaks

@@ -13,6 +13,22 @@ pub spec fn gets_cheaper(tiers: [Tier]) -> Bool {
   }
 }
 
+// Each tier starts at more cartons than those before it, and is no dearer.
+pub spec fn never_rises(tiers: [Tier]) -> Bool {
+  every i in 0..tiers.size {
+    every j in i + 1..tiers.size {
+      tiers[i].cartons < tiers[j].cartons and tiers[i].price >= tiers[j].price
+    }
+  }
+}
+
+// Says whether an order of this many cartons pays the price of `tiers[at]`.
+pub spec fn is_paid(tiers: [Tier], at: Int, cartons: Int) -> Bool {
+  0 <= at < tiers.size
+    and tiers[at].cartons <= cartons
+    and (at + 1 == tiers.size or cartons < tiers[at + 1].cartons)
+}
+
 // Says whether `tiers[at]` sets the price of some order of `cartons` cartons or more.
 pub spec fn applies_from(tiers: [Tier], at: Int, cartons: Int) -> Bool {
   0 <= at < tiers.size
@@ -38,6 +54,16 @@ pub fn merge(drafts: [Tier]) -> List<Tier> {
     }
   }
 
+  // If no draft has to be raised, merging only drops those that repeat a price.
+  claim if never_rises(drafts) {
+    (every tier in result {
+      any draft in drafts { draft == tier }
+    })
+      and every draft in drafts {
+        any tier in result { tier.cartons <= draft.cartons and tier.price == draft.price }
+      }
+  }
+
   var largest_first = List<Tier>()
   for i, draft in reverse drafts {
     invariant (largest_first.size == 0) == (i == drafts.size)
@@ -54,6 +80,18 @@ pub fn merge(drafts: [Tier]) -> List<Tier> {
       every at in i..drafts.size {
         if applies_from(drafts, at, tier.cartons) { tier.price >= drafts[at].price }
       }
+    }
+
+    invariant if never_rises(drafts) {
+      (if largest_first.last() is some(next) { next == drafts[i] })
+        and (every tier in largest_first {
+          any draft in drafts { draft == tier }
+        })
+        and every at in i..drafts.size {
+          any tier in largest_first {
+            tier.cartons <= drafts[at].cartons and tier.price == drafts[at].price
+          }
+        }
     }
 
     if edit largest_first.last() is some(next)

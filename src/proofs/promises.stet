@@ -1,0 +1,74 @@
+// Why it's enough to try a price at a tier's start and at the breaks above it.
+part of promises
+
+// The fewest cartons that reach the break.
+spec fn start_of(factory: pricing.Break, product: Product) -> Count {
+  claim (result - 1) * product.carton.units < factory.quantity <= result * product.carton.units
+
+  factory.quantity.ceil_div(product.carton.units)
+}
+
+// Says whether `price` is too low at `cartons`, unless that's 0, and pays at every break above.
+spec fn is_last_loss(cartons: Int, price: Price, product: Product, terms: Terms) -> Bool {
+  (cartons == 0
+      or (1 <= cartons <= Int.max_value() and not pays_at(price, cartons, product, terms)))
+    and every factory in product.breaks {
+      start = start_of(factory, product)
+      start <= cartons or pays_at(price, start, product, terms)
+    }
+}
+
+proof fn breaks_decide(price: Price, start: Count, last_loss: Int, product: Product, terms: Terms) {
+  require is_last_loss(last_loss, price, product, terms)
+  claim pays_from(price, start, product, terms)
+    == (start > last_loss and pays_at(price, start, product, terms))
+
+  if start > last_loss and pays_at(price, start, product, terms) {
+    prove every cartons: Count {
+      every at in 0..product.breaks.size {
+        if cartons >= start and is_charged(product.breaks, at, cartons * product.carton.units) {
+          order = product.order(cartons, product.breaks[at])
+          keeps_margin(price.units, order, terms.route, terms.min_margin)
+        }
+      }
+    } by {
+      // This order has the same cost, and is one of those that were tried.
+      tried = max(start, start_of(product.breaks[at], product))
+      prove tried <= cartons and is_charged(product.breaks, at, tried * product.carton.units)
+      prove pays_at(price, tried, product, terms)
+      order = product.order(tried, product.breaks[at])
+      costing.margin_is_kept(
+        price.units, order, price.units, cartons, terms.route, terms.min_margin,
+      )
+    }
+  }
+}
+
+proof fn merging_keeps_prices(drafts: [Tier], merged: [Tier]) {
+  require tiers.never_rises(drafts), gets_cheaper(merged)
+  require every tier in merged {
+    any draft in drafts { draft == tier }
+  }
+
+  require every draft in drafts {
+    any tier in merged { tier.cartons <= draft.cartons and tier.price == draft.price }
+  }
+
+  claim every cartons: Count {
+    every was in 0..drafts.size {
+      every now in 0..merged.size {
+        if is_paid(drafts, was, cartons) and is_paid(merged, now, cartons) {
+          merged[now].price == drafts[was].price
+        }
+      }
+    }
+  }
+}
+
+proof fn only_one_is_charged(breaks: pricing.Breaks, units: Int) {
+  claim every one in 0..breaks.size {
+    every other in 0..breaks.size {
+      if is_charged(breaks, one, units) and is_charged(breaks, other, units) { one == other }
+    }
+  }
+}
