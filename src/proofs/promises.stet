@@ -34,8 +34,6 @@ proof fn breaks_decide(price: Price, start: Count, last_loss: Int, product: Prod
     } by {
       // This order has the same cost, and is one of those that were tried.
       tried = max(start, start_of(product.breaks[at], product))
-      prove tried <= cartons and is_charged(product.breaks, at, tried * product.carton.units)
-      prove pays_at(price, tried, product, terms)
       order = product.order(tried, product.breaks[at])
       costing.margin_is_kept(
         price.units, order, price.units, cartons, terms.route, terms.min_margin,
