@@ -86,6 +86,7 @@ JSON, such as [examples/buyer.json](examples/buyer.json). The first five setting
 | `vat_percent` | The VAT that's included in `cost_cny`, below 100. The default is 13. |
 | `extra_tiers` | Carton counts at which a tier may also start, such as `[20, 50]`, in any order. |
 | `cartons` | The buyer's own cartons, by SKU, which replace the factory's. |
+| `promised_prices` | [The most that we said a unit would cost](#promised-prices), by SKU and in the buyer's currency, such as `{"A": 7.70}`. |
 
 ## The prices
 
@@ -105,6 +106,25 @@ later one's price if that's higher, and equal tiers merge.
 **Each product is costed as if it shipped alone,** so each bears the whole of `shipment_cny` and
 `min_freight`. **A larger order pays less only from its next tier,** though it spreads those over
 more units. To pass the saving on sooner, add counts to `extra_tiers`.
+
+## Promised prices
+
+A product's tiers are worked out as above. Then each tier that's above its promised price comes down
+to that, or to the highest customary price below it, even from a lower band. Equal tiers merge. So a
+promise of 7.70 turns 7.81, 7.56 and 6.56 into 7.70, 7.56 and 6.56. The costing sheet shows the
+price that's quoted, and what that earns.
+
+**A promise never takes a price below the minimum margin.** If any order from a tier's start up would
+go below it, that tier keeps its usual price, so **the buyer is quoted more than we promised.** The
+product's other tiers still come down. The minimum is `margin_percent` unless the file has a lower
+`min_margin_percent`, so without that there's seldom room to lower a price.
+
+An entry gets one warning that names its SKU if a tier stays above the promise, if the SKU isn't in
+the list, or if the product is left out. The warning doesn't change the exit code.
+
+A promised price is a number above 0 and up to 100 trillion, with at most four places. Anything else
+makes the file unusable, and so do two entries for one SKU. As in `cartons`, the spaces around a SKU
+don't count.
 
 ## The costing sheet
 
@@ -135,6 +155,15 @@ the buyer's file:
   factory's first break, and no tier starts below that.
 - Every price has a customary ending.
 
+**Promised prices.** All of that holds with a promise too, and:
+
+- A promise never raises the price of any order.
+- A tier above the promise comes down to the highest customary price that isn't above it, exactly
+  when every order from its start up then keeps the minimum margin. No other order's price changes.
+- A product with no promise gets the tiers that are worked out without any promises.
+- A quoted product is passed to the code that warns of it once if a tier is still above its promise,
+  and otherwise never.
+
 **Reading.** Once the CSV has been split into cells:
 
 - Each cell is taken from under its own heading. Every row that isn't blank in those columns joins
@@ -147,7 +176,8 @@ the buyer's file:
 - A product's rows are accepted exactly when they have a SKU, agree on its name, minimum order,
   rebate and carton, have good numbers and repeat no quantity. A good rebate is no more than the VAT.
   The carton has to be complete too, unless the buyer has one.
-- Each carton in the buyer's file is kept under its SKU, without the spaces around that.
+- Each carton and promised price in the buyer's file is kept under its SKU, without the spaces around
+  that.
 
 **Writing.**
 
@@ -182,9 +212,11 @@ a crash.
   else the run stops or warns at that line. Whole runs are compared with a plain reading of each
   line, on generated lists and on five kinds of slip at every byte of the example.
 - That a well-filled product gets a price at all, that later tiers start as early as they can and
-  at the extra tiers too, and that each price is the customary one nearest to `margin_percent`. Only
-  the minimum margin is proved. These are compared with two separate models, one of them on lists of
-  10,000 products.
+  at the extra tiers too, and that each usual price is the customary one nearest to
+  `margin_percent`. Only the minimum margin is proved. These are compared with two separate models,
+  one of them on lists of 10,000 products.
+- Which values are taken as a promised price, that two entries for one SKU are refused, and that a
+  promise for a product that's missing or left out gets its warning.
 - That `--costing` changes nothing in the quote, that each of the two goes to its own file, that
   the sheet never replaces an input or the quote or reaches standard output, and that a failed run
   leaves both files alone.
