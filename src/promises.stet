@@ -89,30 +89,8 @@ pub fn apply(promised: Price, usual: [Tier], product: Product, terms: Terms) -> 
     }
   })
 
-  prove every tier in usual {
-    pays_from(price, tier.cartons, product, terms)
-      == (tier.cartons > last_loss and pays_at(price, tier.cartons, product, terms))
-  } by {
-    breaks_decide(price, tier.cartons, last_loss, product, terms)
-  }
-
-  prove every at in 0..usual.size {
-    drafts[at].cartons == usual[at].cartons
-      and drafts[at].price
-        == if usual[at].price > promised and pays_from(price, usual[at].cartons, product, terms) {
-          price
-        } else {
-          usual[at].price
-        }
-  }
-
-  prove stands_in(price, promised, terms.bands)
+  proof drafts_follow_promise(drafts, usual, promised, price, last_loss, product, terms)
   merged = tiers.merge(drafts)
-  prove tiers.never_rises(drafts)
-  prove every at in 0..usual.size {
-    becomes(usual[at], drafts[at].price, promised, product, terms)
-  }
-
   proof merging_keeps_prices(drafts, merged)
   merged
 }

@@ -42,6 +42,40 @@ proof fn breaks_decide(price: Price, start: Count, last_loss: Int, product: Prod
   }
 }
 
+// A tier that can come down is followed only by others that can, so the prices still never rise.
+proof fn drafts_follow_promise(
+  drafts: [Tier],
+  usual: [Tier],
+  promised: Price,
+  price: Price,
+  last_loss: Int,
+  product: Product,
+  terms: Terms,
+) {
+  require are_sound(usual, product, terms), stands_in(price, promised, terms.bands)
+  require is_last_loss(last_loss, price, product, terms)
+  require drafts.size == usual.size and every at, tier in usual {
+    is_lowered = tier.price > promised
+      and tier.cartons > last_loss
+      and pays_at(price, tier.cartons, product, terms)
+    drafts[at].cartons == tier.cartons
+      and drafts[at].price == if is_lowered { price } else { tier.price }
+  }
+
+  claim tiers.never_rises(drafts)
+  claim every at, draft in drafts {
+    pays_from(draft.price, draft.cartons, product, terms)
+      and becomes(usual[at], draft.price, promised, product, terms)
+  }
+
+  prove every tier in usual {
+    pays_from(price, tier.cartons, product, terms)
+      == (tier.cartons > last_loss and pays_at(price, tier.cartons, product, terms))
+  } by {
+    breaks_decide(price, tier.cartons, last_loss, product, terms)
+  }
+}
+
 proof fn merging_keeps_prices(drafts: [Tier], merged: [Tier]) {
   require tiers.never_rises(drafts), gets_cheaper(merged)
   require every tier in merged {
