@@ -145,11 +145,14 @@ last moment can leave the new quote beside the old sheet. The run then says so, 
 
 ## What's proved
 
+Where a rule below says that we're warned or told, the decision to tell us is proved. Printing the
+message is only tested.
+
 **The prices.** For any product that's quoted, going by the cells in its rows and the settings in
 the buyer's file:
 
 - No order of whole cartons is priced below its outlay plus the minimum margin, in exact arithmetic.
-  The cost is on the row for that quantity, and the carton is the buyer's, or else the list's.
+  That uses the factory's cost for that quantity, and the buyer's carton, or else the list's.
 - Each tier starts at more cartons than the one before, and is cheaper.
 - The first tier starts at the fewest whole cartons that reach both the minimum order and the
   factory's first break, and no tier starts below that.
@@ -158,24 +161,25 @@ the buyer's file:
 **Promised prices.** All of that holds with a promise too, and:
 
 - A promise never raises the price of any order.
-- A tier above the promise comes down to the highest customary price that isn't above it, exactly
-  when every order from its start up then keeps the minimum margin. No other order's price changes.
-- A product with no promise gets the tiers that are worked out without any promises.
-- A quoted product is passed to the code that warns of it once if a tier is still above its promise,
-  and otherwise never.
+- A tier above the promise comes down to the highest customary price at or below the promise, if
+  every order from its start up would still keep the minimum margin. No other price changes.
+- A product with no promise is priced as if there were no promises.
+- A product that's quoted above its promise gets one warning of that, and no other product does.
+
+Reading the promised amount from the buyer's file is only tested.
 
 **Reading.** Once the CSV has been split into cells:
 
-- Each cell is taken from under its own heading. Every row that isn't blank in those columns joins
-  the product above or begins a new one, or else the run stops.
+- Each cell is taken from under its own heading. Every row with something in a column that we read
+  joins the product above or begins a new one, or else the run stops.
 - A row with no SKU never joins a product that so far has only remarks, which are rows with
   something in the `sku` column but no quantity and no cost.
-- Unless the run stops, each row that has a cell with a line break and a comma has its line passed
-  to the code that warns of it.
-- Each of a product's rows gives one break, and there are no other breaks.
+- Unless the run stops, we're warned of each row that has a cell with a line break and a comma.
+- Each of a quoted product's rows gives one break, and there are no other breaks.
 - A product's rows are accepted exactly when they have a SKU, agree on its name, minimum order,
-  rebate and carton, have good numbers and repeat no quantity. A good rebate is no more than the VAT.
-  The carton has to be complete too, unless the buyer has one.
+  rebate and carton, have good numbers and repeat no quantity. The carton has to be complete too,
+  unless the buyer has one. A rebate can't be above the VAT. Taking that limit from the buyer's
+  `vat_percent` is only tested.
 - Each carton and promised price in the buyer's file is kept under its SKU, without the spaces around
   that.
 
@@ -183,18 +187,19 @@ the buyer's file:
 
 - What's written for a product reads back as CSV with one row for each tier. A row has the `sku` and
   `name` cells, the carton's units, the tier's start, its exact price and the currency, and nothing
-  else, apart from a ' that guards a cell in a spreadsheet.
-- Unless the run stops, it reads to the end, and each product is either written or passed to the
-  code that names it on standard error. The exit code isn't 0 if one was left out.
+  else. The one change is that a ' may be added, at the start of a cell or inside it, so that a
+  spreadsheet won't run or alter it.
+- Unless the run stops, the whole list is read, and each product is written or we're told that it's
+  left out. The exit code isn't 0 if one was left out.
 
 **The costing sheet.**
 
 - What's written for a product reads back as CSV with one row for each tier, which has the same
   product, start, price and currency as in the quote.
 - A row's figures are that order's, rounded as above. They add up, and the profit is never more than
-  the order earns. That they're spelled rightly, with two places, is only tested.
-- When a sheet is kept, each product that's quoted gets its rows, and nothing but those and the
-  header is passed to the sheet. The claims on the prices and the quote hold with or without one.
+  the order earns. Writing them out, with the right digits, point and minus sign, is only tested.
+- When a sheet is being written, it gets the rows of each quoted product, and nothing else but its
+  header. The rules on the prices and the quote hold with or without a sheet.
 
 The proofs stop at the libraries that split CSV into lines and cells, decode JSON and read a number
 from its digits, and at the call that sends text to standard output or a file. They don't rule out
@@ -202,12 +207,16 @@ a crash.
 
 ## What's only tested
 
+- That a good list is read without stopping, that a good buyer's file is accepted and a bad one
+  refused, and the defaults for `vat_percent`, `rounding`, `shipment_cny` and `min_freight`.
 - That whole rows joined by two stray quotation marks stop the run, and that real notes of several
   lines don't. This is a judgment from what a cell holds, and joined rows that it misses only get
   the warning.
 - That a row gets that warning just once, that no other row gets it, and that lines are counted
   rightly.
-- That a second header row stops the run, and that a title above a row with a SKU doesn't.
+- That a second header row stops the run, and that a title above a row with a SKU doesn't. A header
+  is known only by our own headings. One in Chinese is left out as a bad product, and the rows below
+  it are read by the first header's columns.
 - That in a damaged or badly filled list, each product is quoted from all of its rows or named, or
   else the run stops or warns at that line. Whole runs are compared with a plain reading of each
   line, on generated lists and on five kinds of slip at every byte of the example.
@@ -217,9 +226,9 @@ a crash.
   one of them on lists of 10,000 products.
 - Which values are taken as a promised price, that two entries for one SKU are refused, and that a
   promise for a product that's missing or left out gets its warning.
-- That `--costing` changes nothing in the quote, that each of the two goes to its own file, that
-  the sheet never replaces an input or the quote or reaches standard output, and that a failed run
-  leaves both files alone.
+- That `--costing` saves the sheet in its own file, and changes nothing in the quote. That the sheet
+  never replaces an input or the quote or reaches standard output, and that a failed run leaves both
+  files alone.
 - The header rows, the number of places in a price, which cells get a ', that no product is written
   twice, and that the quote holds nothing besides the header and those rows.
 - The words of messages and warnings, which failures exit with 1 or 2, and that `-o` leaves the old
