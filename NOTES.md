@@ -2,11 +2,7 @@
 
 ## Open questions about the spec
 
-**May a promised price go below the minimum margin?** The ticket on `promised_prices` lowers every
-tier that's above the promise, but rule 1 and SPEC.md allow no price below the minimum margin, and the
-ticket doesn't lift that. So rule 1 wins: such a tier keeps its usual price, with a warning, and the
-buyer is quoted more than we promised. Should it come down as far as the minimum margin allows, or
-should the product be left out?
+None.
 
 ## Rules that must always hold
 
@@ -58,7 +54,8 @@ should the product be left out?
 - The price that's aimed at is rounded up to four places before the nearest ending is chosen, and a
   tie goes up.
 - A tier comes down to a promised price only if every order from its start up then keeps the minimum
-  margin. Otherwise it keeps its usual price, and the product's other tiers still come down.
+  margin. Otherwise it keeps its usual price, even where it has merged with larger orders that could
+  afford the promise. The product's other tiers still come down.
 - A promise also gets its one warning if no customary price is that low, or its product is left out.
 - A promised price in quotation marks, such as `"7.70"`, isn't a number, so the file is refused.
 - Prices are written with 0, 2, 3 or 4 places, whichever the buyer's steps and endings need.

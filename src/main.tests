@@ -681,6 +681,16 @@ test "a promise never takes a tier below the minimum margin, and gets one warnin
   })
 }
 
+test "a tier that can't come down keeps its price for the larger orders that merged with it"
+    with scenarios {
+  with_tool(() => {
+    write_promises(`{"A": 7}`, `, "shipment_cny": 200, "rounding": [{"step": 1}]`)
+    outcome = run_command("order.json", input: full_header + lamp_row + ",,,500,40,,,,,,\n")
+    expect outcome.exit_code == 0 and outcome.stdout == quote_header + "A,Lamp,10,10,100,8,USD\n"
+    expect outcome.stderr.count("has a tier above its promised price") == 1
+  })
+}
+
 test "a promise for a product that's left out gets a warning" with scenarios {
   with_tool(() => {
     write_promises(`{"A": 7.7}`)
