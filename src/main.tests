@@ -424,6 +424,43 @@ test "a second list isn't read under the first one's headings" with scenarios {
   })
 }
 
+const carton_header = full_header.replace(",notes", "")
+const small_lamp_row = "A,Lamp,100,100,42,10,5,10,10,10\n"
+const small_lamp_quote = quote_header + "A,Lamp,10,10,100,7.81,USD\n"
+const min_margin = `"min_margin_percent": 10`
+
+test "a second header in other words stops the run" with scenarios {
+  (line, rows) = each(
+    (3, "型号,名称,起订量,单价,数量,装箱数,毛重,长,宽,高\n"),
+    (4, ",,,500,40,,,,,\n,,,Price (13% VAT),Qty,,,,,\n"),
+  )
+  input = carton_header + small_lamp_row + rows + "B,Fan,10,500,10,10,5,10,10,10\n"
+  with_tool(() => {
+    write_buyer(min_margin)
+    expect run_command("order.json -o q.csv", input: input) == CommandResult {
+      exit_code: 2,
+      stderr: "export-quote: line {line}: this is a second header. Keep to one, or quote each list by itself. The quote wasn't saved\n",
+    }
+
+    expect scenarios.read_file("q.csv") is none
+  })
+}
+
+test "other words for a quantity or a cost only leave their product out" with scenarios {
+  rows = """
+    C,Plug,100,面议,面议,10,5,10,10,10
+    D,Clock,100,≥500,¥42,10,5,10,10,10
+    E,Cable,100,500,TBD,10,5,10,10,10
+    B,Fan,10,10,500,10,5,10,10,10
+    """
+  with_tool(() => {
+    write_buyer(min_margin)
+    outcome = run_command("order.json", input: carton_header + small_lamp_row + rows)
+    expect outcome.exit_code == 1 and outcome.stderr.count("is left out") == 3
+    expect outcome.stdout == small_lamp_quote + "B,Fan,10,1,10,89.60,USD\n"
+  })
+}
+
 test "nothing is printed without good terms and a list" with scenarios {
   with_tool(() => {
     scenarios.write_file("bad.json", plain_buyer.replace(`percent": 0`, `percent": 100`))
