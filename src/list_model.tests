@@ -44,6 +44,15 @@ fn is_only_a_remark(rows: [Row]) -> Bool {
   rows[0].get("sku") != "" and rows.all(row => row.get("from_units") + row.get("cost_cny") == "")
 }
 
+// A file that's joined on below another may bring its byte-order mark along.
+fn is_second_header(row: Row) -> Bool {
+  words = ["from_units", "cost_cny"].map(
+    column => Text(unicode.trim(row.get(column).trim_prefix("\u{feff}")))
+  )
+  words[0] != words[1]
+    and words.all(word => word.char_list().first() is some(first) and unicode.is_letter(first))
+}
+
 fn read_list(list: [u8]) -> Reading {
   var names = List<Text>(), products = List<List<Row>>(), next_line = 1
   var warned_lines = List<Int>()
@@ -71,6 +80,8 @@ fn read_list(list: [u8]) -> Reading {
     for at, name in names {
       if required.has(name) or optional.has(name) { row.cells[name] = cells[at] }
     }
+
+    if is_second_header(row) { return broken }
 
     sku = row.get("sku")
     if row.cells.all((_, cell) => cell.is_empty()) { continue }

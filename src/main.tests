@@ -3,7 +3,8 @@ import csv
 import server/scenarios { CommandResult, run_command }
 import ./list_model { cell_break, check_run }
 import ./sloppy_lists {
-  Column, Damage, Insertion, Mistake, Quoted, sloppy_list, with_remarks, with_second_header,
+  Column, Damage, Insertion, Mistake, Quoted, Row, Wording, sloppy_list, with_break, with_remarks,
+  with_second_header,
 }
 import ./stray_quotes
 
@@ -891,15 +892,31 @@ test "wherever a list has a second header, the run stops there and prints no wro
   has_mark: Bool,
   is_upper: Bool,
 ) with scenarios {
+  wording = each(Wording.all)
   with_tool(() => {
     whole = run_checked(sloppy_list([], 0, :undamaged, "\n"))
     for line in 1..=8 {
-      outcome =
-        run_command("buyer.json", input: with_second_header(line, swaps, has_mark, is_upper))
+      outcome = run_command(
+        "buyer.json",
+        input: with_second_header(line, wording, swaps, has_mark, is_upper),
+      )
       expect outcome.exit_code == 2
       expect whole.stdout.starts_with(outcome.stdout)
       expect outcome.stderr.contains("line {line + 1}: this is a second header")
     }
+  })
+}
+
+test "a row stops the run just if its quantity and its cost are two different words" (
+  first: Char,
+  line: Row,
+  turn: Column,
+) with scenarios {
+  drawn = "\"{"{first}x".replace("\"", "\"\"").replace("\n", cell_break)}\""
+  cells = [drawn, "", "500", "面议", " 面议", "TBD", "tbd", "≥500", "¥42", "(pcs)", "５００"]
+  quantity = cells[each(0..7)]
+  with_tool(() => {
+    for cost in cells { _ = run_checked(with_break(line, turn, quantity, cost)) }
   })
 }
 

@@ -86,15 +86,24 @@ pub fn sloppy_list(mistakes: [Mistake], turn: Column, damage: Damage, line_endin
   lines.flat_map(line => line.map(((cell, after)) => cell + after)).join("")
 }
 
-// The good list, with the header repeated above `line`, as if that began another page or file. From
+// The headings that a factory may give the good list's columns.
+pub table Wording | headings: Str {
+  ours            | good_rows[0]
+  chinese         | "型号,名称,起订量,数量,单价,装箱数,毛重,长,宽,高,退税率,备注"
+  english         | "Item,Description,Min. order, Qty ,Price (13% VAT),Pcs,GW,L,W,H,Refund,Remarks"
+  russian         | "Код,Товар,Минимум,Объём,Цена,Штук,Вес,Длина,Ширина,Высота,Возврат,Прочее"
+}
+
+// The good list, with another header above `line`, as if that began another page or file. From
 // there on the columns are swapped. A file may begin with a byte-order mark.
 pub fn with_second_header(
   line: Row,
+  wording: Wording,
   swaps: [(Column, Column)],
   has_mark: Bool,
   is_upper: Bool,
 ) -> Text {
-  header = if is_upper { good_rows[0].upper_ascii() } else { Text(good_rows[0]) }
+  header = if is_upper { wording.headings.upper_ascii() } else { Text(wording.headings) }
   var rest = [header] + good_rows[line..].map(row => Text(row))
   for edit row in rest {
     var cells = row.split(',').map(cell => Text(cell))
@@ -104,6 +113,14 @@ pub fn with_second_header(
 
   mark = if has_mark { "\u{feff}" } else { "" }
   "{good_rows[..line].join("\n")}\n{mark}{rest.join("\n")}\n"
+}
+
+// The good list, with these cells for the quantity and the cost on `line`.
+pub fn with_break(line: Row, turn: Column, quantity: Str, cost: Str) -> Text {
+  var rows = good_rows.map(row => row.split(',').map(cell => Text(cell)))
+  rows[line][3] = quantity
+  rows[line][4] = cost
+  rows.map(row => (row[turn..] + row[..turn]).join(",")).join("\n")
 }
 
 // None of these has a quantity or a cost. The last two are skipped.
