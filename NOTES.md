@@ -25,6 +25,7 @@ None.
 11. A promised price never raises the price of any order.
 12. A product without a promised price is quoted as if there were no promises.
 13. No product is quoted above its promised price without our being told.
+14. No finished quote has a price from a row below a second header.
 
 ## Other rules
 
@@ -38,7 +39,8 @@ None.
   A 0 below a blank differs from it. Like `moq`, it's a known column in each of the rules below.
 - Broken CSV, a row with the wrong number of cells, or a SKU that comes back after another product
   stops the run, since rows that belong to a product may have been missed.
-- So does a second header, which is a row with three or more of the known headings in it.
+- So does a second header. Its two words are compared exactly, so `TBD` and `tbd` differ, but the
+  spaces around them and a byte-order mark before them don't count. A letter is one of any script.
 - So does a cell of several lines that seems to be rows joined by stray quotation marks. One sign is
   that it has the commas to end one row and begin another. The other is that it has two or more
   figures, which are numbers or blanks set off by commas alone, as in `,100,41`. Either sign is

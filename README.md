@@ -47,7 +47,13 @@ Columns may be in any order and case, and any that aren't named here are ignored
 | `rebate_percent` | The export rebate, from 0 to the buyer's `vat_percent`. If it's blank, or there's no such column, it's 0. |
 
 Keep a product's rows together, with its details on the first. Later rows may repeat them or leave
-them blank, even the `sku`. Write plain numbers, without ¥ or commas. Have just one header row.
+them blank, even the `sku`. Write plain numbers, without ¥ or commas.
+
+Have just one header row. A second one stops the run and gives its line. That's a row with three or
+more of the headings above, or one whose `from_units` and `cost_cny` cells differ and both begin with
+a letter, Chinese characters included. A row with 面议 in both only leaves its product out. **Other
+headers can go unnoticed,** such as one with a blank or `¥/pc` in either of those columns. Such a row
+leaves a product out, and the rows below it are read by the first header's columns.
 
 Keep remarks and titles out of the `sku` column. A row with a new SKU, and with `from_units` and
 `cost_cny` both blank, is taken for one. If the next row that isn't blank has no SKU, the list can't
@@ -214,9 +220,8 @@ a crash.
   the warning.
 - That a row gets that warning just once, that no other row gets it, and that lines are counted
   rightly.
-- That a second header row stops the run, and that a title above a row with a SKU doesn't. A header
-  is known only by our own headings. One in Chinese is left out as a bad product, and the rows below
-  it are read by the first header's columns.
+- Which rows are taken for a second header, that those stop the run, and that a title above a row
+  with a SKU doesn't.
 - That in a damaged or badly filled list, each product is quoted from all of its rows or named, or
   else the run stops or warns at that line. Whole runs are compared with a plain reading of each
   line, on generated lists and on five kinds of slip at every byte of the example.

@@ -29,6 +29,21 @@ fn Row.is_remark(self) -> Bool {
   not @cell(:sku).is_empty() and @cell(:from_units).is_empty() and @cell(:cost_cny).is_empty()
 }
 
+// A header in any language has different words over the quantity and the cost. A product's row has
+// numbers there, or the same word in both, such as 面议.
+fn Row.is_header(self) -> Bool {
+  quantity = word_in(@cell(:from_units)) else return false
+  word_in(@cell(:cost_cny)) is some(cost) and cost != quantity
+}
+
+// Returns the cell's text if that begins with a letter. A list that was joined on below another may
+// begin with a byte-order mark.
+fn word_in(cell: Str) -> Str? {
+  text = unicode.trim(cell.trim_prefix("\u{feff}"))
+  (first, _) = try text.bytes.decode_char(0)
+  if unicode.is_letter(first) { text } else { none }
+}
+
 // One product's rows, as they were written.
 pub type Listing { pub readonly rows: List<Row> } where rows.size > 0
   // Remarks alone never take a row that has no SKU, since that may belong to the product above.
@@ -102,6 +117,7 @@ spec fn Reader.has_taken_record(self, before: Reader, finished: Listing?) -> Boo
       and header.is_read_from(cells)
     some(header) => header.read_row(cells, @records.line) returns row
       and header.gives(row, cells)
+      and not row.is_header()
       and @has_added(before, row, finished)
   }
 }
@@ -169,17 +185,17 @@ fn Reader.add_record(edit self) -> Listing? {
     return none
   }
 
-  // The rows below another header may have other columns, or belong to the product above it.
-  if looks_like_header(@records.row) {
-    fail Unreadable {
-      line,
-      reason: "this is a second header. Keep to one, or quote each list by itself",
-    }
-  }
+  if has_our_headings(@records.row) { fail second_header(line) }
 
   row = header.read_row(@records.row, line)
+  if row.is_header() { fail second_header(line) }
   if header.check_quotes(@records.row, line) { @doubtful_line = line }
   @add_row(row)
+}
+
+// The rows below another header may have other columns, or belong to the product above it.
+fn second_header(line: Int) -> Unreadable {
+  Unreadable { line, reason: "this is a second header. Keep to one, or quote each list by itself" }
 }
 
 fn Reader.add_row(edit self, take row: Row) -> Listing? {
@@ -254,7 +270,7 @@ fn read_header(cells: [Text], line: Int) -> Header {
 }
 
 // A name or a note could be a word such as MOQ, but three cells in one row wouldn't be.
-fn looks_like_header(cells: [Text]) -> Bool {
+fn has_our_headings(cells: [Text]) -> Bool {
   headings = cells.count(cell => {
     word = unicode.trim(cell)
     Column.all.any(column => word.equals_no_case_ascii(column.name))
