@@ -26,6 +26,14 @@ test "$code" = 2
 grep -q 'is one of the inputs' err
 cmp original.csv list.csv
 
+# Nor is it when its title has been read already.
+echo 'Price list' | cat - list.csv > titled.csv
+code=0
+{ read -r title; "$PROGRAM" buyer.json -o titled.csv 2> err; } < titled.csv || code=$?
+test "$code" = 2
+grep -q 'is one of the inputs' err
+echo 'Price list' | cat - list.csv | cmp - titled.csv
+
 # The costing sheet never takes the place of an input or the quote, and never reaches a stream.
 refuses_costing() {
   code=0
