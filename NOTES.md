@@ -26,6 +26,7 @@ None.
 12. A product without a promised price is quoted as if there were no promises.
 13. No product is quoted above its promised price without our being told.
 14. No finished quote has a price from a row below a second header.
+15. No output replaces the file that the list is read from, unless the list came through a pipe.
 
 ## Other rules
 
@@ -65,8 +66,7 @@ None.
   have 4 and reach 100 trillion. Anything beyond that is refused, and never rounded.
 - A SKU or a name that a spreadsheet would run as a formula, or change as it would 007 or DEC-10, gets
   a leading '. Only English months are known, and a time such as 1 PM isn't marked.
-- `-o` begins the file with a byte-order mark, refuses to replace an input, and still saves when
-  some products were left out. It can't tell which file a pipe's input came from. Standard output
-  has no mark.
+- `-o` begins the file with a byte-order mark, and still saves when some products were left out.
+  Standard output has no mark.
 - `--costing` takes only a regular file, and never a pipe or a device. On a disk that ignores case,
   two new names that differ only in case are refused at the end of the run, and nothing is kept.

@@ -27,6 +27,11 @@ finished:
 
     tmp/export-quote examples/buyer.json examples/factory.csv -o tmp/quote.csv --costing tmp/costing.csv
 
+If either option names an input, the run exits with 2 and changes no file. That includes a list that's
+given by `<` or `<>`, even if its title has been read already. **A list behind a pipe isn't
+protected,** so `cat list.csv | export-quote buyer.json -o list.csv` replaces it. Nor is one that the
+shell is told to write to, as by `> list.csv`.
+
 | Exit code | Meaning |
 |-|-|
 | 0 | Every product is quoted. Read any warnings on standard error. |
@@ -234,6 +239,7 @@ a crash.
 - That `--costing` saves the sheet in its own file, and changes nothing in the quote. That the sheet
   never replaces an input or the quote or reaches standard output, and that a failed run leaves both
   files alone.
+- That neither output replaces the list, whether that's named or redirected.
 - The header rows, the number of places in a price, which cells get a ', that no product is written
   twice, and that the quote holds nothing besides the header and those rows.
 - The words of messages and warnings, which failures exit with 1 or 2, and that `-o` leaves the old

@@ -8,6 +8,7 @@ import io
 import system
 import ./buyers { Buyer }
 import ./costing_sheet
+import ./list_file
 import ./price_list { Listing, Unreadable }
 import ./pricing { Product }
 import ./products { Refusal }
@@ -238,11 +239,12 @@ fn give_up(message: Str) -> u8 {
 }
 
 fn is_input(file: cli.File, options: Options, redirected: io.File?) -> Bool {
-  io.is_same_file(file.path(), options.buyer.path())
-    or (options.price_list is some(list) and io.is_same_file(file.path(), list.path()))
-    or (redirected is some(input)
+  io.is_same_file(file.path(), options.buyer.path()) or match options.price_list {
+    some(list) => io.is_same_file(file.path(), list.path())
+    none => list_file.stat(redirected) is some(list)
       and io.stat(file.path()) is some(existing)
-      and existing.is_same_file(input.stat()))
+      and existing.is_same_file(list)
+  }
 }
 
 // Says whether there's no such file as `other` yet, but saving to `place` would create it.
