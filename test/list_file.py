@@ -88,3 +88,25 @@ os.write(keyboard, price_list("", 1).encode() + b"\x04" * 3)
 subprocess.run([os.environ["PROGRAM"], "buyer.json", "-o", "/dev/stdout"], stdin=terminal, stdout=terminal,
                check=True, timeout=60)
 assert os.read(keyboard, 1000).decode("utf-8-sig").startswith("sku,name,carton_units")
+
+
+def run_during(command, change):
+    """Calls `change` once the run has begun to print. A long quote has to wait for us to read it."""
+    with subprocess.Popen(command, shell=True, stdin=subprocess.DEVNULL, stdout=subprocess.PIPE,
+                          stderr=subprocess.PIPE, bufsize=0) as child:
+        first = child.stdout.read(1)
+        change()
+        rest, messages = child.communicate(timeout=60)
+    return child.returncode, (first + rest).decode("utf-8-sig"), messages.decode()
+
+
+def overwrite(text):
+    with open("list.csv", "r+") as file:
+        file.write(text)
+        file.truncate()
+
+
+# A list that's copied over during a run doesn't give a quote of old and new prices.
+set_up(price_list("", 100_000))
+code, _, messages = run_during(WAYS[0].format(""), lambda: overwrite(price_list("", 100_000, 84)))
+assert code == 2 and "changed while it was being read" in messages, (code, messages)
