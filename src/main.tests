@@ -1,5 +1,6 @@
 // These tests run the real main on a simulated machine.
 import csv
+import sim
 import server/scenarios { CommandResult, run_command }
 import ./list_model { cell_break, check_run }
 import ./sloppy_lists {
@@ -627,6 +628,59 @@ test "whichever change to the disk fails, each file is whole, and a stale sheet 
     } else {
       expect has_files(rebated_quote, rebated_costing)
     }
+  })
+}
+
+// 150 lamps take more than one read.
+fn lamps(count: Int, cost: Str) -> Text {
+  var list = Text(carton_header)
+  for number in 0..count { list.add("P-{number},Lamp,100,100,{cost},10,5,10,10,10\n") }
+  list
+}
+
+// What a run said, and what q.csv and c.csv held after it.
+fn result_of(command: Str) -> (CommandResult, Text?, Text?) {
+  outcome = run_command(command)
+  (outcome, scenarios.read_file("q.csv"), scenarios.read_file("c.csv"))
+}
+
+test "whenever a list changes, a run is that of the old list or the new, or says so and saves nothing"
+    with scenarios {
+  command = each("order.json list.csv -o q.csv", save_both_command)
+  (first, second) = (
+    lamps(150, "42"),
+    each(lamps(150, "84"), lamps(160, "84"), lamps(150, "100"), lamps(140, "84"), ""),
+  )
+  refused = CommandResult {
+    exit_code: 2,
+    stderr: "export-quote: the price list changed while it was being read. The quote wasn't saved\n",
+  }
+
+  with_order(() => {
+    var allowed: List<(CommandResult, Text?, Text?)> = [(refused, "old quote", "old costing")]
+    for list in [first, second] {
+      write_old_files()
+      scenarios.write_file("list.csv", list)
+      allowed.push(result_of(command))
+    }
+
+    var operation = 1
+    loop {
+      write_old_files()
+      scenarios.write_file("list.csv", first)
+      (result, change) = sim.pause_at_file_operation(
+        operation,
+        1m,
+        () => result_of(command),
+        _ => scenarios.write_file("list.csv", second),
+      )
+
+      if change is none { break }
+      expect allowed.has(result)
+      operation += 1
+    }
+
+    expect operation > 1
   })
 }
 

@@ -41,6 +41,7 @@ def set_up(text):
     for name, contents in [("buyer.json", BUYER), ("list.csv", text), ("quote.csv", "old quote"),
                            ("costing.csv", "old costing")]:
         pathlib.Path(name).write_text(contents)
+    os.utime("list.csv", (0, 0))  # So that a change shows, however coarse the disk's clock is.
     os.symlink("list.csv", "link")
     os.link("list.csv", "twin")
 
@@ -110,3 +111,46 @@ def overwrite(text):
 set_up(price_list("", 100_000))
 code, _, messages = run_during(WAYS[0].format(""), lambda: overwrite(price_list("", 100_000, 84)))
 assert code == 2 and "changed while it was being read" in messages, (code, messages)
+
+
+def append():
+    with open("list.csv", "a") as file:
+        file.write(",,,500,60,,,,,\n")
+
+
+def grow_unseen():
+    """Keeps the time of modification, so that only the size shows the change."""
+    before = os.stat("list.csv")
+    append()
+    os.utime("list.csv", ns=(before.st_atime_ns, before.st_mtime_ns))
+
+
+def move_in(text):
+    pathlib.Path("next.csv").write_text(text)
+    os.replace("next.csv", "list.csv")
+
+
+MANY = 20_000
+for way in WAYS:
+    old, new = price_list(way, MANY), price_list(way, MANY, 84)
+
+    # However the list is read, any change to its size or its time stops the run.
+    for change in [lambda: overwrite(new), lambda: overwrite(price_list(way, MANY, 100)),
+                   lambda: overwrite(""), append, grow_unseen, lambda: os.utime("list.csv")]:
+        set_up(old)
+        code, _, messages = run_during(way.format("-o /dev/stdout --costing costing.csv"), change)
+        assert code == 2 and "changed while it was being read" in messages, (way, code, messages)
+        assert files()["costing.csv"] == "old costing", way
+
+    # A list that only loses its name is quoted whole.
+    for change in [lambda: move_in(new), lambda: os.rename("list.csv", "last.csv"),
+                   lambda: [os.remove(name) for name in ["list.csv", "twin"]]]:
+        set_up(old)
+        assert run_during(way.format(""), change) == (0, quote(MANY), ""), way
+
+# A named pipe's time changes with each write, which is no fault.
+set_up(price_list("", MANY))
+os.mkfifo("pipe")
+for source in ["pipe", "< pipe"]:
+    outcome = run(f'cat list.csv > pipe & "$PROGRAM" buyer.json {source}')
+    assert outcome.returncode == 0 and outcome.stdout == quote(MANY), outcome.stderr
