@@ -25,7 +25,8 @@ None.
 11. A promised price never raises the price of any order.
 12. A product without a promised price is quoted as if there were no promises.
 13. No product is quoted above its promised price without our being told.
-14. No finished quote has a price from a row below a second header.
+14. No finished quote has a price from a row below a second header, or from a list whose file changed
+    its size or its time of modification while it was being read.
 15. No output replaces the file that the list is read from, unless the list came through a pipe.
 
 ## Other rules
@@ -66,6 +67,7 @@ None.
   have 4 and reach 100 trillion. Anything beyond that is refused, and never rounded.
 - A SKU or a name that a spreadsheet would run as a formula, or change as it would 007 or DEC-10, gets
   a leading '. Only English months are known, and a time such as 1 PM isn't marked.
+- If the list has changed and a line also stops the run, we're told of the change and not of the line.
 - `-o` begins the file with a byte-order mark, and still saves when some products were left out.
   Standard output has no mark.
 - `--costing` takes only a regular file, and never a pipe or a device. On a disk that ignores case,

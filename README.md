@@ -80,6 +80,12 @@ one above if its quantities differ and its other details match or are blank. A l
 a line break, so if it's cut off in a cost in its last column, 152 is read as 15. Neither gets a
 warning, and nor do rows that were cut off whole.
 
+If the list's file, named or given by `<`, changes its size or its time of modification while it's
+being read, the run says so and exits with 2, and the files of `-o` and `--costing` are left alone. A
+list that's replaced by `mv` is quoted whole, as it was when it was opened. **A change behind a pipe
+can go unnoticed,** and so can one that keeps both the size and the time, or a copy that stalls
+halfway for the whole run.
+
 ## The buyer's file
 
 JSON, such as [examples/buyer.json](examples/buyer.json). The first five settings are required.
@@ -240,6 +246,7 @@ a crash.
   never replaces an input or the quote or reaches standard output, and that a failed run leaves both
   files alone.
 - That neither output replaces the list, whether that's named or redirected.
+- That a list that changes during a run stops it, and that one that's replaced by `mv` doesn't.
 - The header rows, the number of places in a price, which cells get a ', that no product is written
   twice, and that the quote holds nothing besides the header and those rows.
 - The words of messages and warnings, which failures exit with 1 or 2, and that `-o` leaves the old

@@ -8,7 +8,7 @@ import io
 import system
 import ./buyers { Buyer }
 import ./costing_sheet
-import ./list_file
+import ./list_file { Changed, ListFile }
 import ./price_list { Listing, Unreadable }
 import ./pricing { Product }
 import ./products { Refusal }
@@ -84,7 +84,7 @@ fn offer_for(listing: Listing, buyer: Buyer) -> Priced {
 // Returns how many products were left out. `add` takes the quote, and `add_costing` the costing
 // sheet if there is one.
 fn write_quote(
-  edit input: io.Reader,
+  edit input: ListFile,
   buyer: Buyer,
   add: fn([u8]) fails io.Error,
   has_costing: Bool,
@@ -199,7 +199,7 @@ fn tell_doubtful(line: Int) {
   )
 }
 
-fn next_listing(edit input: io.Reader, edit reader: price_list.Reader) -> Listing? {
+fn next_listing(edit input: ListFile, edit reader: price_list.Reader) -> Listing? {
   // No line is skipped, and no product that the reader finishes is dropped.
   claim if succeeds {
     after io.Reader.read_line returned some(line) { price_list.Reader.add_line(_, line) returned _ }
@@ -214,6 +214,11 @@ fn next_listing(edit input: io.Reader, edit reader: price_list.Reader) -> Listin
     after price_list.Reader.add_line(state, _) returned _ {
       if state.doubtful_line is some(start) { tell_doubtful(start) called }
     }
+  }
+
+  // The list only ends once its file has been found unchanged, after the last read.
+  claim if succeeds {
+    after io.Reader.read_line returned none { ListFile.has_changed returned false }
   }
 
   claim before price_list.Reader.finish(_) { last io.Reader.read_line returned none }
@@ -292,7 +297,7 @@ SameFile is Shown {
 }
 
 // Returns how many products were left out. Neither file is replaced until both are written.
-fn save_both(edit input: io.Reader, buyer: Buyer, out: cli.File, costing: cli.File) -> Int {
+fn save_both(edit input: ListFile, buyer: Buyer, out: cli.File, costing: cli.File) -> Int {
   var left_out = 0, are_written = false
   file_changes.save_by_writer(costing.path(), staff => {
     io.save_or_print(out.path(), add => {
@@ -322,7 +327,7 @@ fn save_both(edit input: io.Reader, buyer: Buyer, out: cli.File, costing: cli.Fi
 }
 
 // Returns how many products were left out.
-fn deliver(edit input: io.Reader, buyer: Buyer, options: Options) -> Int {
+fn deliver(edit input: ListFile, buyer: Buyer, options: Options) -> Int {
   if options.out is some(out) and options.costing is some(costing) {
     return save_both(edit input, buyer, out, costing)
   }
@@ -335,6 +340,8 @@ fn deliver(edit input: io.Reader, buyer: Buyer, options: Options) -> Int {
 
   left_out
 }
+
+const list_changed = "the price list changed while it was being read"
 
 fn run(options: Options) -> u8 {
   claim before write_quote(_, buyer, _) {
@@ -361,15 +368,19 @@ fn run(options: Options) -> u8 {
   settings = io.read(options.buyer.path())
   buyer = buyers.parse(settings) catch e { return give_up("{options.buyer.text()}: {e}") }
 
-  var input = if redirected is some(file) {
-    file.reader()
-  } else {
-    io.reader_or_stdin(options.price_list?.path())
-  }
+  var input = ListFile.open(options.price_list?.path(), redirected)
+  left_out = deliver(edit input, buyer, options) catch e {
+    reason: Text = match e {
+      Changed(_) => list_changed
 
-  left_out = deliver(edit input, buyer, options) catch Unreadable(e) {
+      // A change can break a line that's good in both the old list and the new.
+      Unreadable(_) if input.has_changed() => list_changed
+      Unreadable(fault) => "line {fault.line}: {fault.reason}"
+      else => fail e
+    }
+
     outcome = if options.out is none { "is unfinished, so don't send it" } else { "wasn't saved" }
-    return give_up("line {e.line}: {e.reason}. The quote {outcome}")
+    return give_up("{reason}. The quote {outcome}")
   }
 
   if left_out == 0 { return 0 }
