@@ -463,6 +463,47 @@ test "other words for a quantity or a cost only leave their product out" with sc
   })
 }
 
+fn metres_warning(line: Int, sku: Str) -> Text {
+  "export-quote: line {line}: warning: the carton that \"{sku}\" ships in is under 3 cm on every side. If its sizes are in metres, its price may be too low\n"
+}
+
+fn margin_warning(name: Str) -> Text {
+  "export-quote: warning: {name} is less than one percent. For 15%, write 15 and not 0.15\n"
+}
+
+test "a carton in metres gets a warning" with scenarios {
+  rows = "A,Lamp,100,100,42,10,5,0.6,0.5,0.4\nB,Fan,10,10,500,10,5,3,2,2\n"
+  with_tool(() => {
+    write_buyer(min_margin)
+    expect run_command("order.json", input: carton_header + rows) == CommandResult {
+      stdout: small_lamp_quote + "B,Fan,10,1,10,89.60,USD\n",
+      stderr: metres_warning(2, "A"),
+    }
+  })
+}
+
+test "so does a buyer's carton in metres" with scenarios {
+  box = `{"units": 10, "kg": 5, "length_cm": 2.99, "width_cm": 0.5, "height_cm": 0.4}`
+  with_tool(() => {
+    write_buyer("{min_margin}, \"cartons\": \{\"LP-220\": {box}}")
+    expect run_command("order.json", input: carton_header + "LP-220,Lamp,100,100,42,10,5,60,50,40")
+      == CommandResult {
+        stdout: quote_header + "LP-220,Lamp,10,10,100,7.81,USD\n",
+        stderr: metres_warning(2, "LP-220"),
+      }
+  })
+}
+
+test "margins that are written as fractions get a warning each" with scenarios {
+  with_tool(() => {
+    scenarios.write_file("b.json", dollar_buyer.replace("20", `0.2, "min_margin_percent": 0.1`))
+    expect run_command("b.json", input: carton_header + small_lamp_row) == CommandResult {
+      stdout: quote_header + "A,Lamp,10,10,100,6.26,USD\n",
+      stderr: margin_warning("margin_percent") + margin_warning("min_margin_percent"),
+    }
+  })
+}
+
 test "nothing is printed without good terms and a list" with scenarios {
   with_tool(() => {
     scenarios.write_file("bad.json", plain_buyer.replace(`percent": 0`, `percent": 100`))
