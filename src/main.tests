@@ -504,6 +504,54 @@ test "margins that are written as fractions get a warning each" with scenarios {
   })
 }
 
+// The first three are below 3 cm.
+const sides = ["0.000000001", "0.6", "2.999999999", "3", "40"]
+type Side = Int where 0 <= it < sides.size
+
+test "a product gets one warning just if it's quoted and ships in a carton that's small all round" (
+  factory: [Side; 3],
+  buyers: [Side; 3]?,
+) with scenarios {
+  (second_cost, is_quoted) = each(("40", true), ("ask", false))
+  sizes = factory.map(side => sides[side]).join(",")
+  rows = "{small_lamp_row}B,Fan,,1,42,10,5,{sizes}\nB,Fan,,500,{second_cost},10,5,{sizes}\n"
+  with_tool(() => {
+    write_buyer(match buyers {
+      none => min_margin
+      some([length, width, height]) => "\"cartons\": \{\"B\": \{\"units\": 10, \"kg\": 5, \"length_cm\": {sides[length]}, \"width_cm\": {sides[width]}, \"height_cm\": {sides[height]}}}"
+    })
+
+    outcome = run_command("order.json", input: carton_header + rows)
+    if is_quoted {
+      is_small = (buyers else factory).all(side => side < 3)
+      expect outcome.exit_code == 0
+      expect outcome.stderr == if is_small { metres_warning(3, "B") } else { "" }
+    } else {
+      expect outcome.exit_code == 1 and not outcome.stderr.contains("metres")
+    }
+  })
+}
+
+test "a margin gets one warning just if the file gives it between 0 and 1" with scenarios {
+  margins = [("0", false), ("1e-9", true), ("0.999999999", true), ("1", false), ("20", false)]
+  aim = each(0..5)
+  least = each(-1..5)  // At -1, the file has no minimum.
+  if least > aim { return }
+
+  var settings = Text(margins[aim].0)
+  var expected: Text = if margins[aim].1 { margin_warning("margin_percent") } else { "" }
+  if least >= 0 {
+    settings.add(", \"min_margin_percent\": {margins[least].0}")
+    if margins[least].1 { expected.add(margin_warning("min_margin_percent")) }
+  }
+
+  with_tool(() => {
+    scenarios.write_file("b.json", dollar_buyer.replace("20", settings))
+    outcome = run_command("b.json", input: full_header + lamp_row + cable_row)
+    expect outcome.exit_code == 0 and outcome.stderr == expected
+  })
+}
+
 test "nothing is printed without good terms and a list" with scenarios {
   with_tool(() => {
     scenarios.write_file("bad.json", plain_buyer.replace(`percent": 0`, `percent": 100`))
