@@ -34,6 +34,7 @@ None.
 - A break moves up to the next full carton. If several land on one carton, the largest counts.
 - If the factory charges more for a larger quantity, any smaller order that would be cheaper is
   raised to that price, and there's a warning. Its costing row still has its own cost.
+- A `min_margin_percent` that isn't in the file gets no warning, even if it defaults to less than 1.
 - A product's breaks may be in any order, but two with the same quantity leave it out.
 - One bad cell leaves its whole product out. That includes a cost of 0, and a later row whose
   details aren't written exactly as the first row's are, even a carton that the buyer's replaces.

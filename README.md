@@ -124,6 +124,19 @@ later one's price if that's higher, and equal tiers merge.
 `min_freight`. **A larger order pays less only from its next tier,** though it spreads those over
 more units. To pass the saving on sooner, add counts to `extra_tiers`.
 
+## Figures in the wrong unit
+
+Two slips that make prices too low get a warning, which changes neither the quote, the costing sheet
+nor the exit code:
+
+- A quoted product gets one if the carton that it ships in, the list's or the buyer's, is below 3 cm
+  on all three sides, as it would be in metres.
+- `margin_percent` and `min_margin_percent` each get one if the file gives a value above 0 and below
+  1, as in 0.2 for 20%.
+
+**Other wrong units can go unnoticed,** such as inches, pounds or just one side in metres. **So can an
+inverted exchange rate,** such as a `currency_in_yuan` of 20 for yen in place of 0.05.
+
 ## Promised prices
 
 A product's tiers are worked out as above. Then each tier that's above its promised price comes down
@@ -174,6 +187,7 @@ the buyer's file:
 - The first tier starts at the fewest whole cartons that reach both the minimum order and the
   factory's first break, and no tier starts below that.
 - Every price has a customary ending.
+- There's one warning if its carton is below 3 cm on all three sides, and otherwise none.
 
 **Promised prices.** All of that holds with a promise too, and:
 
@@ -240,6 +254,7 @@ a crash.
   at the extra tiers too, and that each usual price is the customary one nearest to
   `margin_percent`. Only the minimum margin is proved. These are compared with two separate models,
   one of them on lists of 10,000 products.
+- That a margin above 0 and below 1 gets its warning.
 - Which values are taken as a promised price, that two entries for one SKU are refused, and that a
   promise for a product that's missing or left out gets its warning.
 - That `--costing` saves the sheet in its own file, and changes nothing in the quote. That the sheet

@@ -10,12 +10,14 @@ pub type Currency = Text
     "must be three capital letters, such as USD"
 
 // Both maps are by SKU. `cartons` has the products that this buyer doesn't take in the factory's
-// carton, and `promised_prices` has the most that we said a unit would cost.
+// carton, and `promised_prices` has the most that we said a unit would cost. `tiny_margins` names
+// the settings that seem to give a margin as a fraction, such as 0.2 for 20%.
 pub data Buyer {
   currency: Currency,
   terms: Terms,
   cartons: Map<Text, Carton>,
   promised_prices: Map<Text, Price> = Map(),
+  tiny_margins: List<Text> = [],
 }
 
 // The rates and the margin have no default, so that a forgotten line can't lower every price.
@@ -123,7 +125,15 @@ pub fn parse(source: [u8]) -> Buyer {
     terms,
     cartons: trim_skus("cartons", file.cartons),
     promised_prices: trim_skus("promised_prices", read_promises(file.promised_prices)),
+    tiny_margins: tiny_margins(file),
   }
+}
+
+fn tiny_margins(file: BuyerFile) -> List<Text> {
+  var names = List<Text>()
+  if 0 < file.margin_percent < 1 { names.push("margin_percent") }
+  if file.min_margin_percent is some(least) and 0 < least < 1 { names.push("min_margin_percent") }
+  names
 }
 
 fn read_promises(written: Map<Text, RawJson>) -> Map<Text, Price> {

@@ -33,6 +33,9 @@ pub data Carton {
 
 pub Carton is Json
 
+// Hardly any carton is as small as 3 cm all round, or has a side as long as 3 m.
+pub fn Carton.seems_in_metres(self) -> Bool { max(@length_cm, max(@width_cm, @height_cm)) < 3 }
+
 // What it takes to get goods to a buyer. The freight charges are in the buyer's currency, and
 // `exchange_rate` is the yuan that one unit of that currency buys. Each order pays at least
 // `min_freight`, and pays `shipment_cny` once. The factory's costs include `vat`.

@@ -55,10 +55,20 @@ fn offer_for(listing: Listing, buyer: Buyer) -> Priced {
     tell_above_promise.calls.size == if is_above { 1 } else { 0 }
   }
 
+  // There's one warning if it's quoted in a carton that's below 3 cm all round, and otherwise none.
+  claim if succeeds {
+    carton = result.product.carton
+    is_tiny = carton.length_cm < 3 and carton.width_cm < 3 and carton.height_cm < 3
+    tell_tiny_carton.calls.size == if is_tiny { 1 } else { 0 }
+  }
+
+  claim if fails { tell_tiny_carton never called }
+
   first = listing.rows[0]
   product = products.parse(listing, buyer.cartons.get(listing.sku()), buyer.terms.route.vat)
   var tiers = pricing.quote(product, buyer.terms)
     else fail Refusal { line: first.line, reason: "its price would be above 100 trillion" }
+  if product.carton.seems_in_metres() { tell_tiny_carton(listing) }
   if product.first_rise() is some(quantity) {
     tell(
       "line {first.line}: warning: the cost of \"{listing.sku()}\" rises at {quantity} units, which may raise the price of smaller orders too"
@@ -186,6 +196,12 @@ fn tell_left_out(listing: Listing, refusal: Refusal) {
 fn tell_above_promise(listing: Listing) {
   tell(
     "line {listing.rows[0].line}: warning: \"{listing.sku()}\" has a tier above its promised price, since no customary price that low keeps the minimum margin"
+  )
+}
+
+fn tell_tiny_carton(listing: Listing) {
+  tell(
+    "line {listing.rows[0].line}: warning: the carton that \"{listing.sku()}\" ships in is under 3 cm on every side. If its sizes are in metres, its price may be too low"
   )
 }
 
@@ -367,6 +383,9 @@ fn run(options: Options) -> u8 {
 
   settings = io.read(options.buyer.path())
   buyer = buyers.parse(settings) catch e { return give_up("{options.buyer.text()}: {e}") }
+  for setting in buyer.tiny_margins {
+    tell("warning: {setting} is less than one percent. For 15%, write 15 and not 0.15")
+  }
 
   var input = ListFile.open(options.price_list?.path(), redirected)
   left_out = deliver(edit input, buyer, options) catch e {

@@ -30,8 +30,8 @@ const example_quote = """
 const plain_buyer = `
   {"currency": "CNY", "currency_in_yuan": 1, "margin_percent": 0,
    "freight_per_kg": 0, "freight_per_cbm": 0, "cartons": {
-     "A": {"units": 10, "kg": 1, "length_cm": 1, "width_cm": 1, "height_cm": 1},
-     "B": {"units": 10, "kg": 1, "length_cm": 1, "width_cm": 1, "height_cm": 1}}}
+     "A": {"units": 10, "kg": 1, "length_cm": 9, "width_cm": 9, "height_cm": 9},
+     "B": {"units": 10, "kg": 1, "length_cm": 9, "width_cm": 9, "height_cm": 9}}}
   `
 
 // This buyer pays 0.25 a unit in freight for a carton of 10,5,40,30,20.

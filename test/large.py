@@ -152,7 +152,7 @@ subprocess.run([os.environ["PROGRAM"], "buyer.json"], text=True, check=True, tim
                input=f"{header}\nA,Widget,1,1,10000000,1,1,1,1,1\n{rows}", stdout=subprocess.DEVNULL)
 
 # However many products are left out, each one is named, and the others are still quoted.
-rows = "".join(f"P-{n},Widget,1,1,{'ask' if n % 2 else 8},1,1,1,1,1\n" for n in range(100_000))
+rows = "".join(f"P-{n},Widget,1,1,{'ask' if n % 2 else 8},1,1,9,9,9\n" for n in range(100_000))
 run = subprocess.run([os.environ["PROGRAM"], "buyer.json"], text=True, capture_output=True,
                      input=f"{header}\n{rows}")
 assert run.returncode == 1
@@ -168,7 +168,7 @@ assert run.returncode == 2 and len(run.stdout.splitlines()) == 1
 assert "line 2: the cell in column 2 seems to hold other rows" in run.stderr
 
 # However many rows have a cell with a line break and a comma, each gets its one warning.
-rows = "".join(f'P-{n},"Lamp, white\n台灯",1,1,8,1,1,1,1,1\n' for n in range(100_000))
+rows = "".join(f'P-{n},"Lamp, white\n台灯",1,1,8,1,1,9,9,9\n' for n in range(100_000))
 run = subprocess.run([os.environ["PROGRAM"], "buyer.json"], encoding="utf-8", capture_output=True,
                      input=f"{header}\n{rows}", check=True, timeout=40)
 assert [line.split(": ")[1:3] for line in run.stderr.splitlines()] == [
