@@ -375,6 +375,19 @@ test "a rebate that's above the VAT, differs or isn't a number leaves its produc
   })
 }
 
+fn rebate_warning(column: Int) -> Text {
+  "export-quote: warning: column {column} is ignored, though its heading mentions a rebate. If it holds the rebate, call it rebate_percent\n"
+}
+
+test "a misspelled rebate heading gets a warning, and its column is ignored" with scenarios {
+  header = full_header.replace("notes", each("rebate percent", "Export Rebate %", "出口退税率"))
+  with_tool(() => {
+    write_buyer(min_margin)
+    expect run_command("order.json", input: header + "A,Lamp,100,100,42,10,5,10,10,10,9\n")
+      == CommandResult { stdout: small_lamp_quote, stderr: rebate_warning(11) }
+  })
+}
+
 test "a buyer's carton that matches no product gets a warning" with scenarios {
   with_tool(() => {
     expect run_command("plain.json", input: list_header + "A,a,,10,5") == CommandResult {
