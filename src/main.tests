@@ -388,6 +388,40 @@ test "a misspelled rebate heading gets a warning, and its column is ignored" wit
   })
 }
 
+table Heading | text: Str            | mentions_rebate: Bool {
+  ours        | " Rebate_Percent "   | true
+  bare        | "REBATE"             | true
+  inside      | "vatReBaTes"         | true
+  two_lines   | "\"Export\nrebate\"" | true
+  chinese     | "退税"               | true
+  tax_rate    | "税率"               | false
+  cut_short   | "rebat"              | false
+  blank       | ""                   | false
+}
+
+test "a list gets one warning just if its headings mention a rebate and none is ours" (
+  headings: [Heading; 3],
+) with scenarios {
+  if headings.count(heading => heading is :ours) > 1 { return }
+
+  // A note that mentions a rebate is no heading, and a list that stops later is still warned of.
+  cells = headings.map(heading => if heading is :ours { "" } else { "rebate" }).join(",")
+  rows = each("", "{cells},A,a,,10,5\n{cells},B,b,,10,6\n", "{cells},A,a,,10,5\nB\n")
+  header = "{headings.map(heading => heading.text).join(",")},{list_header}"
+  with_tool(() => {
+    usual = run_command("plain.json", input: "x,y,z,{list_header}{rows}".replace("rebate", ""))
+    warning: Text = match headings.find_where(heading => heading.mentions_rebate) {
+      some(at) if not headings.has(:ours) => rebate_warning(at + 1)
+      else => ""
+    }
+
+    outcome = run_command("plain.json", input: header + rows)
+    expect outcome.exit_code == usual.exit_code and outcome.stdout == usual.stdout
+    expect outcome.stderr.starts_with(warning)
+    expect outcome.stderr.count("rebate_percent") == warning.count("rebate_percent")
+  })
+}
+
 test "a buyer's carton that matches no product gets a warning" with scenarios {
   with_tool(() => {
     expect run_command("plain.json", input: list_header + "A,a,,10,5") == CommandResult {
