@@ -40,6 +40,7 @@ None.
   details aren't written exactly as the first row's are, even a carton that the buyer's replaces.
 - A `rebate_percent` is read as the other numbers are, with up to 9 places, so `9%` is a bad cell.
   A 0 below a blank differs from it. Like `moq`, it's a known column in each of the rules below.
+- If several headings mention a rebate, the one warning gives the first one's column.
 - Broken CSV, a row with the wrong number of cells, or a SKU that comes back after another product
   stops the run, since rows that belong to a product may have been missed.
 - So does a second header. Its two words are compared exactly, so `TBD` and `tbd` differ, but the

@@ -51,6 +51,10 @@ Columns may be in any order and case, and any that aren't named here are ignored
 | `carton_units`, `carton_kg`, `carton_length_cm`, `carton_width_cm`, `carton_height_cm` | The factory's carton, with its gross weight and outside size. Not needed if the buyer's file gives one. |
 | `rebate_percent` | The export rebate, from 0 to the buyer's `vat_percent`. If it's blank, or there's no such column, it's 0. |
 
+If there's no `rebate_percent` column, but a heading contains "rebate", in any case, or "退税", there's
+one warning. That column is still ignored, so no product gets a rebate. A heading with neither word,
+such as `VAT refund`, gets no warning.
+
 Keep a product's rows together, with its details on the first. Later rows may repeat them or leave
 them blank, even the `sku`. Write plain numbers, without ¥ or commas.
 
@@ -254,7 +258,7 @@ a crash.
   at the extra tiers too, and that each usual price is the customary one nearest to
   `margin_percent`. Only the minimum margin is proved. These are compared with two separate models,
   one of them on lists of 10,000 products.
-- That a margin above 0 and below 1 gets its warning.
+- That a margin above 0 and below 1 gets its warning, and so does a misspelled rebate heading.
 - Which values are taken as a promised price, that two entries for one SKU are refused, and that a
   promise for a product that's missing or left out gets its warning.
 - That `--costing` saves the sheet in its own file, and changes nothing in the quote. That the sheet

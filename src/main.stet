@@ -215,6 +215,12 @@ fn tell_doubtful(line: Int) {
   )
 }
 
+fn tell_ignored_rebate(position: Int) {
+  tell(
+    "warning: column {position + 1} is ignored, though its heading mentions a rebate. If it holds the rebate, call it rebate_percent"
+  )
+}
+
 fn next_listing(edit input: ListFile, edit reader: price_list.Reader) -> Listing? {
   // No line is skipped, and no product that the reader finishes is dropped.
   claim if succeeds {
@@ -246,6 +252,7 @@ fn next_listing(edit input: ListFile, edit reader: price_list.Reader) -> Listing
   while input.read_line() is some(line) {
     finished = reader.add_line(line)
     if reader.take_doubtful_line() is some(start) { tell_doubtful(start) }
+    if reader.take_ignored_rebate() is some(position) { tell_ignored_rebate(position) }
     if finished is some(listing) { return listing }
   }
 

@@ -72,6 +72,7 @@ pub type Reader {
   current: Listing? = none,
   first_lines: Map<Text, Int> = Map(),  // Where each SKU so far began.
   pub readonly doubtful_line: Int? = none,
+  ignored_rebate: Int? = none,
 }
   claim if @current is some(listing) { @first_lines.has(listing.sku()) }
 
@@ -89,6 +90,14 @@ pub fn Reader.take_doubtful_line(edit self) -> Int? {
   claim @header == old @header and @current == old @current and @first_lines == old @first_lines
 
   @doubtful_line.take()
+}
+
+// If the line that was just added ended a header whose rebate column seems to be misspelled, this
+// returns that column's position.
+pub fn Reader.take_ignored_rebate(edit self) -> Int? {
+  claim @header == old @header and @current == old @current and @first_lines == old @first_lines
+
+  @ignored_rebate.take()
 }
 
 // Says whether `row` was given to the right product, and no other row was lost. A product is only
@@ -181,6 +190,10 @@ fn Reader.add_record(edit self) -> Listing? {
   header = @header else {
     names = read_header(@records.row, line)
     if names.check_quotes(@records.row, line) { @doubtful_line = line }
+    if names.positions[Int(Column.rebate_percent)] is none {
+      @ignored_rebate = @records.row.find_where(heading => mentions_rebate(heading))
+    }
+
     @header = names
     return none
   }
@@ -267,6 +280,10 @@ fn read_header(cells: [Text], line: Int) -> Header {
   })
 
   Header { width: cells.size, positions }
+}
+
+fn mentions_rebate(heading: Str) -> Bool {
+  heading.lower_ascii().contains("rebate") or heading.contains("退税")
 }
 
 // A name or a note could be a word such as MOQ, but three cells in one row wouldn't be.
