@@ -250,6 +250,8 @@ fn next_listing(edit input: ListFile, edit reader: price_list.Reader) -> Listing
   }
 
   while input.read_line() is some(line) {
+    invariant every price_list.Reader.add_line returned earlier { earlier is none }
+
     finished = reader.add_line(line)
     if reader.take_doubtful_line() is some(start) { tell_doubtful(start) }
     if reader.take_ignored_rebate() is some(position) { tell_ignored_rebate(position) }
