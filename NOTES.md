@@ -2,7 +2,8 @@
 
 ## Open questions about the spec
 
-None.
+**Does rule 15 cover standard output?** It's taken to mean the files of `-o` and `--costing`. The shell
+empties the list for `> list.csv` before we start, and `>> list.csv` and `1<> list.csv` aren't refused.
 
 ## Rules that must always hold
 
