@@ -35,6 +35,8 @@ proof fn outlay_is_spread(order: Order, cartons: Count, route: Route) {
 
   more = Order { ..order, cartons }
   prove goods_cost(more, route) * order.cartons == goods_cost(order, route) * cartons
+
+  // Like the goods, the rebate is in proportion to the cartons.
   prove rebate_due(more) * order.cartons == rebate_due(order) * cartons
   each_carton = max(charge_by_weight(order.carton, route), charge_by_volume(order.carton, route))
   least = route.min_freight.units * 1_000_000_000 * 1_000_000_000 * 1_000_000_000 * 1_000_000
