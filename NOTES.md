@@ -1,10 +1,5 @@
 # Notes
 
-## Open questions about the spec
-
-**Does rule 15 cover standard output?** It's taken to mean the files of `-o` and `--costing`. The shell
-empties the list for `> list.csv` before we start, and `>> list.csv` and `1<> list.csv` aren't refused.
-
 ## Rules that must always hold
 
 1. We never quote below an order's outlay plus the minimum margin, by however little, for any order
@@ -13,22 +8,20 @@ empties the list for `> list.csv` before we start, and `>> list.csv` and `1<> li
 2. Ordering more never raises the unit price, and no two tiers have the same price.
 3. Every tier starts on a whole number of cartons, at or above the factory's minimum order.
 4. Every price has one of the buyer's customary endings.
-5. The buyer never sees our costs, margins or notes.
-6. No product is left out, or priced from a row that couldn't be read, without our being told.
-7. A remark or a title with no quantity and no cost never gets a product quoted without some of its
-   rows, unless the run stops.
-8. Every cell with a line break and a comma is reported with its row's line, unless the run stops.
+5. The buyer never sees our costs, margins or notes. So the costing sheet's figures reach neither the
+   quote's file nor standard output.
+6. No product is left out, or priced from a row that couldn't be read, without our being told. Unless
+   the run stops, none loses rows to a remark or a title that has no quantity and no cost.
+7. Every cell with a line break and a comma is reported with its row's line, unless the run stops.
    Such a cell is taken as it's written, so rules 1, 5 and 6 depend on that warning being read.
-9. Every row of the costing sheet matches its row of the quote, adds up, and never shows more profit
-   than that order earns.
-10. `--costing` never changes the quote, and its figures reach neither the quote's file nor standard
-    output.
-11. A promised price never raises the price of any order.
-12. A product without a promised price is quoted as if there were no promises.
-13. No product is quoted above its promised price without our being told.
-14. No finished quote has a price from a row below a second header, or from a list whose file changed
+8. `--costing` never changes the quote. Every row of its sheet matches its row of the quote, adds up,
+   and never shows more profit than that order earns.
+9. A promised price never raises the price of any order, and no product is quoted above its promised
+   price without our being told.
+10. No finished quote has a price from a row below a second header, or from a list whose file changed
     its size or its time of modification while it was being read.
-15. No output replaces the file that the list is read from, unless the list came through a pipe.
+11. Neither `-o` nor `--costing` replaces the file that the list is read from, unless the list came
+    through a pipe. This rule doesn't cover standard output.
 
 ## Other rules
 

@@ -1,5 +1,5 @@
-// Rules 1 to 4, 11 and 12 of NOTES.md, said of the cells in the factory's list and not of what the
-// code made of them. Nothing here runs.
+// Rules 1 to 4 of NOTES.md, said of the cells in the factory's list and not of what the code made
+// of them, and what a promise may do to a price, as in rule 9. Nothing here runs.
 import ./buyers { Buyer }
 import ./costing { Carton, Count, Order, Percent, keeps_margin }
 import ./price_list { Column, Listing }
