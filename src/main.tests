@@ -3,51 +3,25 @@ import csv
 import sim
 import server/scenarios { CommandResult, run_command }
 import ./list_model { cell_break, check_run }
+import ./runs/fixtures {
+  cable_row, carton_header, costing_header, example_buyer, example_list, example_quote, has_files,
+  header_with, lamp_row, min_margin, notes_header, order_fees, plug_row, quote_header, quoted_cable,
+  quoted_lamp, quoted_plug, rebate_header, save_both_command, short_header, write_dollar_buyer,
+  write_old_files, write_plain_buyer,
+}
 import ./sloppy_lists {
   Column, Damage, Insertion, Mistake, Quoted, Row, Wording, sloppy_list, with_break, with_remarks,
   with_second_header,
 }
 import ./stray_quotes
 
-const example_buyer: [u8] = embed "../examples/buyer.json"
-const example_list: [u8] = embed "../examples/factory.csv"
-
-// Worked out by hand. For the lamp, 41 / 7.12 of goods and 0.11904 * 140 / 12 of freight make
-// 7.147, which is 9.163 with the margin. The cable's first two breaks both come to 0.61.
-const example_quote = """
-  sku,name,carton_units,from_cartons,from_units,unit_price,currency
-  CB-100,USB-C cable 1 m,240,3,720,0.61,USD
-  CB-100,USB-C cable 1 m,240,21,5040,0.55,USD
-  LP-220,LED desk lamp,12,9,108,9.15,USD
-  LP-220,LED desk lamp,12,42,504,8.69,USD
-  LP-220,LED desk lamp,12,167,2004,8.25,USD
-  PB-310,Power bank 20000 mAh,24,9,216,27.49,USD
-  PB-310,Power bank 20000 mAh,24,42,1008,26.49,USD
-
-  """
-
-// This buyer pays the cost, in cartons of 10 for the products A and B.
-const plain_buyer = `
-  {"currency": "CNY", "currency_in_yuan": 1, "margin_percent": 0,
-   "freight_per_kg": 0, "freight_per_cbm": 0, "cartons": {
-     "A": {"units": 10, "kg": 1, "length_cm": 9, "width_cm": 9, "height_cm": 9},
-     "B": {"units": 10, "kg": 1, "length_cm": 9, "width_cm": 9, "height_cm": 9}}}
-  `
-
-// This buyer pays 0.25 a unit in freight for a carton of 10,5,40,30,20.
-const dollar_buyer = `
-  {"currency": "USD", "currency_in_yuan": 7, "margin_percent": 20,
-   "freight_per_kg": 0.5, "freight_per_cbm": 100}
-  `
-
-const list_header = "sku,name,moq,from_units,cost_cny\n"
-const quote_header = "sku,name,carton_units,from_cartons,from_units,unit_price,currency\n"
-
-fn with_tool(scene: fn()) {
-  scenarios.run(main, autostart: false, files: [("plain.json", plain_buyer)], () => {
+// Runs `scene` on a machine that has the example's files, plain.json and dollar.json.
+pub fn with_tool(scene: fn()) {
+  scenarios.run(main, autostart: false, () => {
     scenarios.write_file("buyer.json", example_buyer)
-    scenarios.write_file("dollar.json", dollar_buyer)
     scenarios.write_file("factory.csv", example_list)
+    write_plain_buyer()
+    write_dollar_buyer()
     scene()
   })
 }
@@ -62,7 +36,7 @@ test "the example is quoted from a file or from standard input" with scenarios {
 test "a note never changes the output, unless it's taken for rows" (text: Text) with scenarios {
   note = each("", ",a,b,c,d,e\n", ",A,a,,10,5\n") + text
   cell = "\"{note.replace("\"", "\"\"")}\""
-  input = "notes,{list_header}{cell},A,a,,10,5\n{cell},,,,,\n{cell},B,b,,10,6\n"
+  input = "notes,{short_header}{cell},A,a,,10,5\n{cell},,,,,\n{cell},B,b,,10,6\n"
   with_tool(() => {
     outcome = run_command("plain.json", input: input)
     quote = quote_header + "A,a,10,1,10,5.00,CNY\nB,b,10,1,10,6.00,CNY\n"
@@ -78,15 +52,13 @@ test "a note never changes the output, unless it's taken for rows" (text: Text) 
   })
 }
 
-const full_header = "sku,name,moq,from_units,cost_cny,carton_units,carton_kg,carton_length_cm,carton_width_cm,carton_height_cm,notes\n"
-
 test "two stray quotation marks neither show a cost nor lose a product" with scenarios {
   (column, rows) = each(
     (2, "A,\"Lamp,100,100,41,12,10,60,40,40,SECRET\nB,Lamp 5\",100,100,44,12,10,60,40,40,\n"),
     (11, "A,Lamp,100,100,41,12,10,60,40,40,\"note\nB,Lamp,100,100,44,12,10,60,40,40,size 5\"\n"),
   )
   with_tool(() => {
-    expect run_command("buyer.json", input: full_header + rows) == CommandResult {
+    expect run_command("buyer.json", input: notes_header + rows) == CommandResult {
       exit_code: 2,
       stdout: quote_header,
       stderr: "export-quote: line 2: the cell in column {column} seems to hold other rows. Look for a stray quotation mark, or put the cell on one line. The quote is unfinished, so don't send it\n",
@@ -104,7 +76,7 @@ test "a real note or name may have several lines" with scenarios {
     B,b,,10,6,,,,,,
     """
   with_tool(() => {
-    expect run_command("plain.json", input: full_header + rows) == CommandResult {
+    expect run_command("plain.json", input: notes_header + rows) == CommandResult {
       stdout: quote_header + """
         "A","Lamp, white
         台灯","10","1","10","5.00","CNY"
@@ -130,18 +102,11 @@ fn cell_warning(line: Int) -> Text {
   "export-quote: line {line}: warning: a cell in this row has a line break and a comma. Check that it doesn't hold other rows before you send the quote\n"
 }
 
-const lamp_row = "A,Lamp,,100,42,10,5,40,30,20,\n"
-const lamp_quote = "A,Lamp,10,10,100,7.82,USD\n"
-const cable_row = "B,Cable,,100,7,10,5,40,30,20,\n"
-const cable_quote = "B,Cable,10,10,100,1.57,USD\n"
-const plug_row = "C,Plug,,100,14,10,5,40,30,20,\n"
-const plug_quote = "C,Plug,10,10,100,2.82,USD\n"
-
 test "a short row that's lost in a note gets a warning" with scenarios {
   rows = "A,Lamp,,100,42,10,5,40,30,20,\"ask Chen\nB,Cable,7 a metre\"\n{plug_row}"
   with_tool(() => {
-    expect run_command("dollar.json", input: full_header + rows)
-      == CommandResult { stdout: quote_header + lamp_quote + plug_quote, stderr: cell_warning(2) }
+    expect run_command("dollar.json", input: notes_header + rows)
+      == CommandResult { stdout: quote_header + quoted_lamp + quoted_plug, stderr: cell_warning(2) }
   })
 }
 
@@ -149,7 +114,7 @@ test "a cost that's joined to a name gets a warning, and the name is saved as it
     with scenarios {
   rows = "{plug_row}A,\"Lamp,cost ¥41\nB,Cable 12\",,100,7,10,5,40,30,20,\n"
   with_tool(() => {
-    expect run_command("dollar.json -o q.csv", input: full_header + rows)
+    expect run_command("dollar.json -o q.csv", input: notes_header + rows)
       == CommandResult { stderr: cell_warning(3) }
     expect scenarios.read_file("q.csv") is some(saved) and saved.contains("cost ¥41\nB,Cable 12")
   })
@@ -165,21 +130,23 @@ test "a skipped row gets the warning too, but a line break alone gets none" with
 
     """
   with_tool(() => {
-    expect run_command("dollar.json", input: full_header + rows)
-      == CommandResult { stdout: quote_header + lamp_quote + cable_quote, stderr: cell_warning(4) }
+    expect run_command("dollar.json", input: notes_header + rows) == CommandResult {
+      stdout: quote_header + quoted_lamp + quoted_cable,
+      stderr: cell_warning(4),
+    }
   })
 }
 
 test "a list needn't end with a line break" with scenarios {
   with_tool(() => {
-    expect run_command("dollar.json", input: full_header + lamp_row + cable_row.trim_end())
-      == CommandResult { stdout: quote_header + lamp_quote + cable_quote }
+    expect run_command("dollar.json", input: notes_header + lamp_row + cable_row.trim_end())
+      == CommandResult { stdout: quote_header + quoted_lamp + quoted_cable }
   })
 }
 
 test "a product with a bad row is left out whole, and the rest are quoted" with scenarios {
   with_tool(() => {
-    expect run_command("plain.json", input: list_header + "A,a,,10,5\n,,,50,\nC,c,,1,1\nB,b,,10,6")
+    expect run_command("plain.json", input: short_header + "A,a,,10,5\n,,,50,\nC,c,,1,1\nB,b,,10,6")
       == CommandResult {
         exit_code: 1,
         stdout: quote_header + "B,b,10,1,10,6.00,CNY\n",
@@ -199,7 +166,7 @@ test "a product whose SKU was forgotten doesn't lend its cost to the one above" 
     ,Power bank,200,500,60,80,15,40,30,22,5000 mAh
     """
   with_tool(() => {
-    expect run_command("buyer.json", input: full_header + rows) == CommandResult {
+    expect run_command("buyer.json", input: notes_header + rows) == CommandResult {
       exit_code: 1,
       stdout: quote_header,
       stderr: """
@@ -223,7 +190,7 @@ test "a remark above a row with no SKU stops the run, and nothing is saved" with
     (2, "{remark},,,1000,70,,,,,,\n{lamp_row}"),
   )
   with_tool(() => {
-    expect run_command("dollar.json -o q.csv", input: full_header + rows) == CommandResult {
+    expect run_command("dollar.json -o q.csv", input: notes_header + rows) == CommandResult {
       exit_code: 2,
       stderr: "export-quote: line {line}: this looks like a remark, so we can't tell whose row is below it. Remove the remark, or give the row below its SKU. The quote wasn't saved\n",
     }
@@ -243,7 +210,7 @@ test "a title above a SKU, or at the end of the list, is left out and named" wit
 
     """
   with_tool(() => {
-    expect run_command("dollar.json", input: full_header + rows) == CommandResult {
+    expect run_command("dollar.json", input: notes_header + rows) == CommandResult {
       exit_code: 1,
       stdout: quote_header + """
         A,Lamp,10,10,100,7.82,USD
@@ -266,7 +233,7 @@ test "a cost that rises with quantity lifts the smaller orders, with a warning" 
   with_tool(() => {
     expect run_command(
       "plain.json",
-      input: list_header + "A,a,,10,5\n,,,50,7\n,,,90,4\nB,b,,10,6\n,,,50,6",
+      input: short_header + "A,a,,10,5\n,,,50,7\n,,,90,4\nB,b,,10,6\n,,,50,6",
     )
       == CommandResult {
         stdout: quote_header + "A,a,10,1,10,7.00,CNY\nA,a,10,9,90,4.00,CNY\nB,b,10,1,10,6.00,CNY\n",
@@ -275,18 +242,12 @@ test "a cost that rises with quantity lifts the smaller orders, with a warning" 
   })
 }
 
-// Writes order.json, which has the dollar buyer's settings and some more.
-fn write_buyer(more: Str) {
-  scenarios.write_file("order.json", dollar_buyer.replace("}", ", {more}}"))
-}
-
-const order_fees = `"shipment_cny": 700, "min_freight": 50`
-const lamp_rows = lamp_row + ",,,1000,35,,,,,,\n"
+const two_break_list = notes_header + lamp_row + ",,,1000,35,,,,,,\n"
 
 test "each tier pays for its shipment and the forwarder's minimum" with scenarios {
   with_tool(() => {
-    write_buyer(order_fees)
-    expect run_command("order.json", input: full_header + lamp_rows) == CommandResult {
+    write_dollar_buyer(order_fees)
+    expect run_command("dollar.json", input: two_break_list) == CommandResult {
       stdout: quote_header + "A,Lamp,10,10,100,9.38,USD\nA,Lamp,10,100,1000,6.69,USD\n",
     }
   })
@@ -294,8 +255,8 @@ test "each tier pays for its shipment and the forwarder's minimum" with scenario
 
 test "a buyer's extra tiers pass the savings on" with scenarios {
   with_tool(() => {
-    write_buyer(order_fees + `, "extra_tiers": [50, 5, 20, 200, 20, 201, 100]`)
-    expect run_command("order.json", input: full_header + lamp_rows) == CommandResult {
+    write_dollar_buyer(order_fees + `, "extra_tiers": [50, 5, 20, 200, 20, 201, 100]`)
+    expect run_command("dollar.json", input: two_break_list) == CommandResult {
       stdout: quote_header + """
         A,Lamp,10,10,100,9.38,USD
         A,Lamp,10,20,200,8.44,USD
@@ -308,25 +269,21 @@ test "a buyer's extra tiers pass the savings on" with scenarios {
   })
 }
 
-const rising_terms = order_fees + `
-  , "min_margin_percent": 18, "extra_tiers": [2, 25, 40],
-  "rounding": [{"step": 1, "endings": [0.49, 0.99]}],
-  "cartons": {"A": {"units": 20, "kg": 8, "length_cm": 40, "width_cm": 30, "height_cm": 20}}
-  `
-
-const rising_rows = "A,Lamp,70,10,42,10,5,40,30,20,\n,,,990,44.8,,,,,,\n"
-
 test "extra tiers count the buyer's cartons, and allow for a cost that rises" with scenarios {
+  settings = order_fees + `
+    , "min_margin_percent": 18, "extra_tiers": [2, 25, 40],
+    "rounding": [{"step": 1, "endings": [0.49, 0.99]}],
+    "cartons": {"A": {"units": 20, "kg": 8, "length_cm": 40, "width_cm": 30, "height_cm": 20}}
+    `
+  rows = "A,Lamp,70,10,42,10,5,40,30,20,\n,,,990,44.8,,,,,,\n"
   with_tool(() => {
-    write_buyer(rising_terms)
-    expect run_command("order.json", input: full_header + rising_rows) == CommandResult {
+    write_dollar_buyer(settings)
+    expect run_command("dollar.json", input: notes_header + rows) == CommandResult {
       stdout: quote_header + "A,Lamp,20,4,80,9.99,USD\nA,Lamp,20,25,500,8.49,USD\n",
       stderr: "export-quote: line 2: warning: the cost of \"A\" rises at 990 units, which may raise the price of smaller orders too\n",
     }
   })
 }
-
-const rebate_header = full_header.replace("notes", "rebate_percent")
 
 test "a rebate lowers the price" with scenarios {
   rows = """
@@ -360,8 +317,8 @@ test "a rebate that's above the VAT, differs or isn't a number leaves its produc
     D,Clock,,100,76.3,10,5,40,30,20,9%
     """
   with_tool(() => {
-    write_buyer(`"vat_percent": 9`)
-    expect run_command("order.json", input: rebate_header + rows) == CommandResult {
+    write_dollar_buyer(`"vat_percent": 9`)
+    expect run_command("dollar.json", input: rebate_header + rows) == CommandResult {
       exit_code: 1,
       stdout: quote_header + "B,Fan,10,10,100,12.82,USD\n",
       stderr: """
@@ -380,11 +337,14 @@ fn rebate_warning(column: Int) -> Text {
 }
 
 test "a misspelled rebate heading gets a warning, and its column is ignored" with scenarios {
-  header = full_header.replace("notes", each("rebate percent", "Export Rebate %", "出口退税率"))
+  header = header_with(each("rebate percent", "Export Rebate %", "出口退税率"))
   with_tool(() => {
-    write_buyer(min_margin)
-    expect run_command("order.json", input: header + "A,Lamp,100,100,42,10,5,10,10,10,9\n")
-      == CommandResult { stdout: small_lamp_quote, stderr: rebate_warning(11) }
+    write_dollar_buyer(min_margin)
+    expect run_command("dollar.json", input: header + "A,Lamp,100,100,42,10,5,10,10,10,9\n")
+      == CommandResult {
+        stdout: quote_header + "A,Lamp,10,10,100,7.81,USD\n",
+        stderr: rebate_warning(11),
+      }
   })
 }
 
@@ -407,9 +367,9 @@ test "a list gets one warning just if its headings mention a rebate and none is 
   // A note that mentions a rebate is no heading, and a list that stops later is still warned of.
   cells = headings.map(heading => if heading is :ours { "" } else { "rebate" }).join(",")
   rows = each("", "{cells},A,a,,10,5\n{cells},B,b,,10,6\n", "{cells},A,a,,10,5\nB\n")
-  header = "{headings.map(heading => heading.text).join(",")},{list_header}"
+  header = "{headings.map(heading => heading.text).join(",")},{short_header}"
   with_tool(() => {
-    usual = run_command("plain.json", input: "x,y,z,{list_header}{rows}".replace("rebate", ""))
+    usual = run_command("plain.json", input: "x,y,z,{short_header}{rows}".replace("rebate", ""))
     warning: Text = match headings.find_where(heading => heading.mentions_rebate) {
       some(at) if not headings.has(:ours) => rebate_warning(at + 1)
       else => ""
@@ -424,7 +384,7 @@ test "a list gets one warning just if its headings mention a rebate and none is 
 
 test "a buyer's carton that matches no product gets a warning" with scenarios {
   with_tool(() => {
-    expect run_command("plain.json", input: list_header + "A,a,,10,5") == CommandResult {
+    expect run_command("plain.json", input: short_header + "A,a,,10,5") == CommandResult {
       stdout: quote_header + "A,a,10,1,10,5.00,CNY\n",
       stderr: "export-quote: warning: the buyer has a carton for \"B\", which isn't in the list\n",
     }
@@ -440,8 +400,8 @@ test "a buyer's carton is used even if its SKU was pasted with a space" with sce
 
 test "a price that's too large is left out" with scenarios {
   with_tool(() => {
-    scenarios.write_file("tiny.json", plain_buyer.replace(`yuan": 1`, `yuan": 0.000000001`))
-    outcome = run_command("tiny.json", input: list_header + "A,a,,10,100001\nB,b,,10,100000")
+    write_plain_buyer(currency_in_yuan: "0.000000001")
+    outcome = run_command("plain.json", input: short_header + "A,a,,10,100001\nB,b,,10,100000")
     expect outcome.exit_code == 1
     expect outcome.stdout == quote_header + "B,b,10,1,10,100000000000000.00,CNY\n"
     expect outcome.stderr.contains(
@@ -453,7 +413,7 @@ test "a price that's too large is left out" with scenarios {
 test "a row that can't be read stops the quote before the product that it may belong to"
     with scenarios {
   with_tool(() => {
-    expect run_command("plain.json", input: list_header + "A,a,,10,5\nB,b,,10,6\n,,,1,000,7")
+    expect run_command("plain.json", input: short_header + "A,a,,10,5\nB,b,,10,6\n,,,1,000,7")
       == CommandResult {
         exit_code: 2,
         stdout: quote_header + "A,a,10,1,10,5.00,CNY\n",
@@ -463,7 +423,7 @@ test "a row that can't be read stops the quote before the product that it may be
 }
 
 test "a second list isn't read under the first one's headings" with scenarios {
-  input = list_header + "A,a,,10,5\nsku,name,moq,cost_cny,from_units\nB,b,,41,10\n"
+  input = short_header + "A,a,,10,5\nsku,name,moq,cost_cny,from_units\nB,b,,41,10\n"
   with_tool(() => {
     expect run_command("plain.json", input: input) == CommandResult {
       exit_code: 2,
@@ -473,20 +433,15 @@ test "a second list isn't read under the first one's headings" with scenarios {
   })
 }
 
-const carton_header = full_header.replace(",notes", "")
-const small_lamp_row = "A,Lamp,100,100,42,10,5,10,10,10\n"
-const small_lamp_quote = quote_header + "A,Lamp,10,10,100,7.81,USD\n"
-const min_margin = `"min_margin_percent": 10`
-
 test "a second header in other words stops the run" with scenarios {
   (line, rows) = each(
     (3, "型号,名称,起订量,单价,数量,装箱数,毛重,长,宽,高\n"),
     (4, ",,,500,40,,,,,\n,,,Price (13% VAT),Qty,,,,,\n"),
   )
-  input = carton_header + small_lamp_row + rows + "B,Fan,10,500,10,10,5,10,10,10\n"
+  input = carton_header + "A,Lamp,100,100,42,10,5,10,10,10\n{rows}B,Fan,10,500,10,10,5,10,10,10\n"
   with_tool(() => {
-    write_buyer(min_margin)
-    expect run_command("order.json -o q.csv", input: input) == CommandResult {
+    write_dollar_buyer(min_margin)
+    expect run_command("dollar.json -o q.csv", input: input) == CommandResult {
       exit_code: 2,
       stderr: "export-quote: line {line}: this is a second header. Keep to one, or quote each list by itself. The quote wasn't saved\n",
     }
@@ -497,16 +452,17 @@ test "a second header in other words stops the run" with scenarios {
 
 test "other words for a quantity or a cost only leave their product out" with scenarios {
   rows = """
+    A,Lamp,100,100,42,10,5,10,10,10
     C,Plug,100,面议,面议,10,5,10,10,10
     D,Clock,100,≥500,¥42,10,5,10,10,10
     E,Cable,100,500,TBD,10,5,10,10,10
     B,Fan,10,10,500,10,5,10,10,10
     """
   with_tool(() => {
-    write_buyer(min_margin)
-    outcome = run_command("order.json", input: carton_header + small_lamp_row + rows)
+    write_dollar_buyer(min_margin)
+    outcome = run_command("dollar.json", input: carton_header + rows)
     expect outcome.exit_code == 1 and outcome.stderr.count("is left out") == 3
-    expect outcome.stdout == small_lamp_quote + "B,Fan,10,1,10,89.60,USD\n"
+    expect outcome.stdout == quote_header + "A,Lamp,10,10,100,7.81,USD\nB,Fan,10,1,10,89.60,USD\n"
   })
 }
 
@@ -518,22 +474,22 @@ fn margin_warning(name: Str) -> Text {
   "export-quote: warning: {name} is less than one percent. For 15%, write 15 and not 0.15\n"
 }
 
-test "a carton in metres gets a warning" with scenarios {
+test "a factory's carton in metres gets a warning" with scenarios {
   rows = "A,Lamp,100,100,42,10,5,0.6,0.5,0.4\nB,Fan,10,10,500,10,5,3,2,2\n"
   with_tool(() => {
-    write_buyer(min_margin)
-    expect run_command("order.json", input: carton_header + rows) == CommandResult {
-      stdout: small_lamp_quote + "B,Fan,10,1,10,89.60,USD\n",
+    write_dollar_buyer(min_margin)
+    expect run_command("dollar.json", input: carton_header + rows) == CommandResult {
+      stdout: quote_header + "A,Lamp,10,10,100,7.81,USD\nB,Fan,10,1,10,89.60,USD\n",
       stderr: metres_warning(2, "A"),
     }
   })
 }
 
-test "so does a buyer's carton in metres" with scenarios {
+test "a buyer's carton in metres gets a warning" with scenarios {
   box = `{"units": 10, "kg": 5, "length_cm": 2.99, "width_cm": 0.5, "height_cm": 0.4}`
   with_tool(() => {
-    write_buyer("{min_margin}, \"cartons\": \{\"LP-220\": {box}}")
-    expect run_command("order.json", input: carton_header + "LP-220,Lamp,100,100,42,10,5,60,50,40")
+    write_dollar_buyer("{min_margin}, \"cartons\": \{\"LP-220\": {box}}")
+    expect run_command("dollar.json", input: carton_header + "LP-220,Lamp,100,100,42,10,5,60,50,40")
       == CommandResult {
         stdout: quote_header + "LP-220,Lamp,10,10,100,7.81,USD\n",
         stderr: metres_warning(2, "LP-220"),
@@ -542,9 +498,10 @@ test "so does a buyer's carton in metres" with scenarios {
 }
 
 test "margins that are written as fractions get a warning each" with scenarios {
+  input = carton_header + "A,Lamp,100,100,42,10,5,10,10,10\n"
   with_tool(() => {
-    scenarios.write_file("b.json", dollar_buyer.replace("20", `0.2, "min_margin_percent": 0.1`))
-    expect run_command("b.json", input: carton_header + small_lamp_row) == CommandResult {
+    write_dollar_buyer(`"min_margin_percent": 0.1`, margin_percent: "0.2")
+    expect run_command("dollar.json", input: input) == CommandResult {
       stdout: quote_header + "A,Lamp,10,10,100,6.26,USD\n",
       stderr: margin_warning("margin_percent") + margin_warning("min_margin_percent"),
     }
@@ -561,14 +518,19 @@ test "a product gets one warning just if it's quoted and ships in a carton that'
 ) with scenarios {
   (second_cost, is_quoted) = each(("40", true), ("ask", false))
   sizes = factory.map(side => sides[side]).join(",")
-  rows = "{small_lamp_row}B,Fan,,1,42,10,5,{sizes}\nB,Fan,,500,{second_cost},10,5,{sizes}\n"
+  rows = """
+    A,Lamp,100,100,42,10,5,10,10,10
+    B,Fan,,1,42,10,5,{sizes}
+    B,Fan,,500,{second_cost},10,5,{sizes}
+
+    """
   with_tool(() => {
-    write_buyer(match buyers {
+    write_dollar_buyer(match buyers {
       none => min_margin
       some([length, width, height]) => "\"cartons\": \{\"B\": \{\"units\": 10, \"kg\": 5, \"length_cm\": {sides[length]}, \"width_cm\": {sides[width]}, \"height_cm\": {sides[height]}}}"
     })
 
-    outcome = run_command("order.json", input: carton_header + rows)
+    outcome = run_command("dollar.json", input: carton_header + rows)
     if is_quoted {
       is_small = (buyers else factory).all(side => side < 3)
       expect outcome.exit_code == 0
@@ -585,26 +547,26 @@ test "a margin gets one warning just if the file gives it between 0 and 1" with 
   least = each(-1..5)  // At -1, the file has no minimum.
   if least > aim { return }
 
-  var settings = Text(margins[aim].0)
+  var settings = ""
   var expected: Text = if margins[aim].1 { margin_warning("margin_percent") } else { "" }
   if least >= 0 {
-    settings.add(", \"min_margin_percent\": {margins[least].0}")
+    settings.add("\"min_margin_percent\": {margins[least].0}")
     if margins[least].1 { expected.add(margin_warning("min_margin_percent")) }
   }
 
   with_tool(() => {
-    scenarios.write_file("b.json", dollar_buyer.replace("20", settings))
-    outcome = run_command("b.json", input: full_header + lamp_row + cable_row)
+    write_dollar_buyer(settings, margin_percent: margins[aim].0)
+    outcome = run_command("dollar.json", input: notes_header + lamp_row + cable_row)
     expect outcome.exit_code == 0 and outcome.stderr == expected
   })
 }
 
 test "nothing is printed without good terms and a list" with scenarios {
   with_tool(() => {
-    scenarios.write_file("bad.json", plain_buyer.replace(`percent": 0`, `percent": 100`))
-    expect run_command("bad.json factory.csv") == CommandResult {
+    write_plain_buyer(margin_percent: "100")
+    expect run_command("plain.json factory.csv") == CommandResult {
       exit_code: 2,
-      stderr: "export-quote: bad.json: \"margin_percent\": must be at least 0 and less than 100\n",
+      stderr: "export-quote: plain.json: \"margin_percent\": must be at least 0 and less than 100\n",
     }
 
     expect run_command(each("x factory.csv", "buyer.json x"))
@@ -619,7 +581,7 @@ test "--out saves a finished quote, and otherwise leaves the file alone" with sc
     expect scenarios.read_file("q.csv") == "\u{feff}{example_quote}"
     expect run_command(
       "plain.json -o q.csv",
-      input: list_header + "A,a,,10,5\nB,b,,10,6\nA,a,,50,9",
+      input: short_header + "A,a,,10,5\nB,b,,10,6\nA,a,,50,9",
     )
       == CommandResult {
         exit_code: 2,
@@ -644,34 +606,22 @@ test "whatever fails, --out holds the old quote or the new one" with scenarios {
   })
 }
 
-const costing_header = "\u{feff}sku,name,from_cartons,from_units,unit_price,currency,sales,goods,rebate,freight,shipment,profit,margin_percent\n"
 const rebated_list = rebate_header + "A,Lamp,,100,42,10,5,40,30,20,13\n"
 const rebated_quote = "\u{feff}{quote_header}A,Lamp,10,10,100,8.52,USD\n"
 
 const rebated_costing =
-  "{costing_header}A,Lamp,10,100,8.52,USD,852.00,600.00,69.02,50.00,100.00,171.02,20.07\n"
+  "\u{feff}{costing_header}A,Lamp,10,100,8.52,USD,852.00,600.00,69.02,50.00,100.00,171.02,20.07\n"
 
-const save_both_command = "order.json list.csv -o q.csv --costing c.csv"
-
-fn with_order(scene: fn()) {
+fn with_rebated_list(scene: fn()) {
   with_tool(() => {
-    write_buyer(order_fees)
+    write_dollar_buyer(order_fees)
     scenarios.write_file("list.csv", rebated_list)
     scene()
   })
 }
 
-fn write_old_files() {
-  scenarios.write_file("q.csv", "old quote")
-  scenarios.write_file("c.csv", "old costing")
-}
-
-fn has_files(quote: Text?, costing: Text?) -> Bool {
-  scenarios.read_file("q.csv") == quote and scenarios.read_file("c.csv") == costing
-}
-
 test "--costing saves what each tier earns, beside the quote" with scenarios {
-  with_order(() => {
+  with_rebated_list(() => {
     if each(false, true) { write_old_files() }
     expect run_command(save_both_command) == CommandResult {}
     expect has_files(rebated_quote, rebated_costing)
@@ -679,7 +629,7 @@ test "--costing saves what each tier earns, beside the quote" with scenarios {
 }
 
 test "both files are saved when products are left out" with scenarios {
-  with_order(() => {
+  with_rebated_list(() => {
     scenarios.write_file("list.csv", rebated_list + "B,Fan,,100,ask,10,5,40,30,20,\n")
     expect run_command(save_both_command).exit_code == 1
     expect has_files(rebated_quote, rebated_costing)
@@ -687,21 +637,21 @@ test "both files are saved when products are left out" with scenarios {
 }
 
 test "--costing needs -o" with scenarios {
-  with_order(() => {
-    outcome = run_command("order.json list.csv --costing c.csv")
+  with_rebated_list(() => {
+    outcome = run_command("dollar.json list.csv --costing c.csv")
     expect outcome.exit_code == 2 and outcome.stdout == "" and has_files(none, none)
     expect outcome.stderr.contains("--costing needs -o")
   })
 }
 
 test "--costing is never the quote's file, whether or not that exists" with scenarios {
-  with_order(() => {
+  with_rebated_list(() => {
     old_quote: Text? = each(none, "old quote")
     if old_quote is some(text) { scenarios.write_file("q.csv", text) }
     scenarios.write_file("sub/other", "")
     scenarios.main_host().edit_disk(disk => { disk.ignores_case = true })
     name = each("q.csv", "./q.csv", "sub/../q.csv", "/here/q.csv", "Q.CSV")
-    expect run_command("order.json list.csv -o q.csv --costing {name}")
+    expect run_command("dollar.json list.csv -o q.csv --costing {name}")
       == CommandResult { exit_code: 2, stderr: "export-quote: --costing is the quote's file\n" }
     expect has_files(old_quote, none)
   })
@@ -709,12 +659,12 @@ test "--costing is never the quote's file, whether or not that exists" with scen
 
 test "--costing is never an input, even a missing one" with scenarios {
   (inputs, name) = each(
-    ("order.json list.csv", "order.json"),
-    ("order.json list.csv", "./list.csv"),
+    ("dollar.json list.csv", "dollar.json"),
+    ("dollar.json list.csv", "./list.csv"),
     ("c.csv list.csv", "./c.csv"),
-    ("order.json c.csv", "./c.csv"),
+    ("dollar.json c.csv", "./c.csv"),
   )
-  with_order(() => {
+  with_rebated_list(() => {
     expect run_command("{inputs} -o q.csv --costing {name}")
       == CommandResult { exit_code: 2, stderr: "export-quote: --costing is one of the inputs\n" }
     expect has_files(none, none) and scenarios.read_file("list.csv") == rebated_list
@@ -723,13 +673,13 @@ test "--costing is never an input, even a missing one" with scenarios {
 
 test "neither file changes if the run stops, or if either can't be created" with scenarios {
   command = each(
-    "order.json broken.csv -o q.csv --costing c.csv",
-    "order.json list.csv -o q.csv --costing nowhere/c.csv",
-    "order.json list.csv -o nowhere/q.csv --costing c.csv",
-    "order.json list.csv -o q.csv --costing sub",
-    "order.json list.csv -o sub --costing c.csv",
+    "dollar.json broken.csv -o q.csv --costing c.csv",
+    "dollar.json list.csv -o q.csv --costing nowhere/c.csv",
+    "dollar.json list.csv -o nowhere/q.csv --costing c.csv",
+    "dollar.json list.csv -o q.csv --costing sub",
+    "dollar.json list.csv -o sub --costing c.csv",
   )
-  with_order(() => {
+  with_rebated_list(() => {
     write_old_files()
     scenarios.write_file("sub/other", "")
     scenarios.write_file("broken.csv", rebated_list + cable_row + "C,Plug\n")
@@ -740,7 +690,7 @@ test "neither file changes if the run stops, or if either can't be created" with
 
 test "neither file changes if the disk has no room for both" with scenarios {
   needed = rebated_quote.size + rebated_costing.size
-  with_order(() => {
+  with_rebated_list(() => {
     write_old_files()
     room = each(0, rebated_quote.size, rebated_costing.size, needed - 1)
     scenarios.main_host().edit_disk(disk => { disk.free_bytes = room })
@@ -752,7 +702,7 @@ test "neither file changes if the disk has no room for both" with scenarios {
 test "whichever change to the disk fails, each file is whole, and a stale sheet is reported"
     with scenarios {
   failing = each(0..20)
-  with_order(() => {
+  with_rebated_list(() => {
     write_old_files()
     scenarios.main_host()
       .edit_disk(disk => { disk.failing_changes = [disk.changes_tried + failing] })
@@ -782,7 +732,7 @@ fn result_of(command: Str) -> (CommandResult, Text?, Text?) {
 
 test "whenever a list changes, a run is that of the old list or the new, or says so and saves nothing"
     with scenarios {
-  command = each("order.json list.csv -o q.csv", save_both_command)
+  command = each("dollar.json list.csv -o q.csv", save_both_command)
   (first, second) = (
     lamps(150, "42"),
     each(lamps(150, "84"), lamps(160, "84"), lamps(150, "100"), lamps(140, "84"), ""),
@@ -792,7 +742,7 @@ test "whenever a list changes, a run is that of the old list or the new, or says
     stderr: "export-quote: the price list changed while it was being read. The quote wasn't saved\n",
   }
 
-  with_order(() => {
+  with_rebated_list(() => {
     var allowed: List<(CommandResult, Text?, Text?)> = [(refused, "old quote", "old costing")]
     for list in [first, second] {
       write_old_files()
@@ -820,14 +770,14 @@ test "whenever a list changes, a run is that of the old list or the new, or says
   })
 }
 
-// Writes order.json, for a buyer whose margin may go down to 10%.
+// Writes dollar.json, for a buyer whose margin may go down to 10%.
 fn write_promises(entries: Str, more: Str = "") {
-  write_buyer("\"min_margin_percent\": 10, \"promised_prices\": {entries}{more}")
+  write_dollar_buyer("\"min_margin_percent\": 10, \"promised_prices\": {entries}{more}")
 }
 
 // Without a promise, the lamp is 7.81, 7.56 and 6.56. The least that it can be is 6.95, 6.73 and
 // 5.84.
-const lamp_list = full_header + """
+const three_break_list = notes_header + """
   A,Lamp,100,100,42,10,5,40,30,20,
   ,,,500,40.6,,,,,,
   ,,,1000,35,,,,,,
@@ -835,10 +785,10 @@ const lamp_list = full_header + """
   """
 
 const fan_row = "B,Fan,100,100,70,10,5,40,30,20,\n"
-const fan_quote = "B,Fan,10,10,100,12.81,USD\n"
+const quoted_fan = "B,Fan,10,10,100,12.81,USD\n"
 
 // A blank stands for a tier that has merged with the one before.
-fn lamp_at(prices: [Str]) -> Text {
+fn quote_at(prices: [Str]) -> Text {
   var quote = Text(quote_header)
   for at, cartons in [10, 50, 100] {
     if prices[at] != "" {
@@ -858,8 +808,8 @@ test "a promise lowers just the tiers above it, and just for its own product" wi
   )
   with_tool(() => {
     write_promises(entries)
-    expect run_command("order.json", input: lamp_list + fan_row)
-      == CommandResult { stdout: lamp_at(prices) + fan_quote }
+    expect run_command("dollar.json", input: three_break_list + fan_row)
+      == CommandResult { stdout: quote_at(prices) + quoted_fan }
   })
 }
 
@@ -869,25 +819,26 @@ test "a promise goes down to a customary price, even in a lower band" with scena
       `{"A": 7.7425, "B": 12.5}`,
       `, "rounding": [{"step": 0.1, "endings": [0.05, 0.09]}, {"from": 12, "step": 1, "endings": [0.99]}]`,
     )
-    expect run_command("order.json", input: lamp_list + fan_row)
-      == CommandResult { stdout: lamp_at(["7.69", "7.55", "6.55"]) + "B,Fan,10,10,100,11.99,USD\n" }
+    expect run_command("dollar.json", input: three_break_list + fan_row) == CommandResult {
+      stdout: quote_at(["7.69", "7.55", "6.55"]) + "B,Fan,10,10,100,11.99,USD\n",
+    }
   })
 }
 
 test "a promise allows for the rebate, and merges an extra tier" with scenarios {
-  list = lamp_list.replace("notes", "rebate_percent").replace("30,20,", "30,20,13")
+  list = three_break_list.replace("notes", "rebate_percent").replace("30,20,", "30,20,13")
   with_tool(() => {
     write_promises(`{"A": 7.2}`, `, "shipment_cny": 350, "extra_tiers": [20]`)
-    expect run_command("order.json", input: list)
-      == CommandResult { stdout: lamp_at(["7.20", "6.85", "5.91"]) }
+    expect run_command("dollar.json", input: list)
+      == CommandResult { stdout: quote_at(["7.20", "6.85", "5.91"]) }
   })
 }
 
 test "a promise for a SKU that isn't in the list gets a warning" with scenarios {
   with_tool(() => {
     write_promises(`{" A ": 7.56, "LP-999": 5}`)
-    expect run_command("order.json", input: lamp_list) == CommandResult {
-      stdout: lamp_at(["7.56", "", "6.56"]),
+    expect run_command("dollar.json", input: three_break_list) == CommandResult {
+      stdout: quote_at(["7.56", "", "6.56"]),
       stderr: "export-quote: warning: the buyer has a promised price for \"LP-999\", which isn't in the list\n",
     }
   })
@@ -902,8 +853,8 @@ test "a promise never takes a tier below the minimum margin, and gets one warnin
   )
   with_tool(() => {
     write_promises("\{\"A\": {promised}}")
-    expect run_command("order.json", input: lamp_list) == CommandResult {
-      stdout: lamp_at(prices),
+    expect run_command("dollar.json", input: three_break_list) == CommandResult {
+      stdout: quote_at(prices),
       stderr: "export-quote: line 2: warning: \"A\" has a tier above its promised price, since no customary price that low keeps the minimum margin\n",
     }
   })
@@ -913,7 +864,7 @@ test "a tier that can't come down keeps its price for the larger orders that mer
     with scenarios {
   with_tool(() => {
     write_promises(`{"A": 7}`, `, "shipment_cny": 200, "rounding": [{"step": 1}]`)
-    outcome = run_command("order.json", input: full_header + lamp_row + ",,,500,40,,,,,,\n")
+    outcome = run_command("dollar.json", input: notes_header + lamp_row + ",,,500,40,,,,,,\n")
     expect outcome.exit_code == 0 and outcome.stdout == quote_header + "A,Lamp,10,10,100,8,USD\n"
     expect outcome.stderr.count("has a tier above its promised price") == 1
   })
@@ -922,10 +873,10 @@ test "a tier that can't come down keeps its price for the larger orders that mer
 test "a promise for a product that's left out gets a warning" with scenarios {
   with_tool(() => {
     write_promises(`{"A": 7.7}`)
-    expect run_command("order.json", input: lamp_list.replace("40.6", "") + fan_row)
+    expect run_command("dollar.json", input: three_break_list.replace("40.6", "") + fan_row)
       == CommandResult {
         exit_code: 1,
-        stdout: quote_header + fan_quote,
+        stdout: quote_header + quoted_fan,
         stderr: """
           export-quote: line 3: cost_cny is blank, so "A" is left out
           export-quote: warning: the buyer has a promised price for "A", which can't be quoted
@@ -939,7 +890,7 @@ test "a promise for a product that's left out gets a warning" with scenarios {
 test "nothing is saved if a promise is bad or repeated" with scenarios {
   with_tool(() => {
     write_promises(each(`{"A": 0}`, `{"A": 7.7, "A ": 7.6}`))
-    outcome = run_command("order.json -o q.csv", input: lamp_list)
+    outcome = run_command("dollar.json -o q.csv", input: three_break_list)
     expect outcome.exit_code == 2 and outcome.stdout == "" and has_files(none, none)
     expect outcome.stderr.contains("promised_prices")
   })
@@ -948,11 +899,11 @@ test "nothing is saved if a promise is bad or repeated" with scenarios {
 test "the costing sheet shows what a promised price earns" with scenarios {
   with_tool(() => {
     write_promises(`{"A": 7.7}`)
-    scenarios.write_file("list.csv", lamp_list)
+    scenarios.write_file("list.csv", three_break_list)
     expect run_command(save_both_command) == CommandResult {}
     expect has_files(
-      "\u{feff}" + lamp_at(["7.70", "7.56", "6.56"]),
-      costing_header + """
+      "\u{feff}" + quote_at(["7.70", "7.56", "6.56"]),
+      "\u{feff}" + costing_header + """
         A,Lamp,10,100,7.70,USD,770.00,600.00,0.00,25.00,0.00,145.00,18.83
         A,Lamp,50,500,7.56,USD,3780.00,2900.00,0.00,125.00,0.00,755.00,19.97
         A,Lamp,100,1000,6.56,USD,6560.00,5000.00,0.00,250.00,0.00,1310.00,19.96
@@ -1048,9 +999,9 @@ test "--costing changes nothing else about a run, and has a row for each of the 
   list = sloppy_list(mistakes.filter_map(it => it), turn, each(Damage.undamaged, damage), "\n")
   input = list.replace(cell_break, "\n")
   with_tool(() => {
-    write_buyer(order_fees + `, "extra_tiers": [2, 50]`)
-    alone = run_command("order.json -o alone.csv", input: input)
-    expect run_command("order.json -o q.csv --costing c.csv", input: input) == alone
+    write_dollar_buyer(order_fees + `, "extra_tiers": [2, 50]`)
+    alone = run_command("dollar.json -o alone.csv", input: input)
+    expect run_command("dollar.json -o q.csv --costing c.csv", input: input) == alone
     quote = scenarios.read_file("alone.csv") else {
       expect has_files(none, none)
       return
