@@ -2,18 +2,16 @@
 import csv
 import sim
 import server/scenarios { CommandResult, run_command }
-import ./list_model { cell_break, check_run }
 import ./runs/fixtures {
   cable_row, carton_header, costing_header, example_buyer, example_list, example_quote, has_files,
-  header_with, lamp_row, min_margin, notes_header, order_fees, plug_row, quote_header, quoted_cable,
-  quoted_lamp, quoted_plug, rebate_header, save_both_command, short_header, write_dollar_buyer,
+  header_with, lamp_row, min_margin, notes_header, order_fees, quote_header, quoted_cable,
+  quoted_lamp, rebate_header, run_checked, save_both_command, short_header, write_dollar_buyer,
   write_old_files, write_plain_buyer,
 }
-import ./sloppy_lists {
-  Column, Damage, Insertion, Mistake, Quoted, Row, Wording, sloppy_list, with_break, with_remarks,
-  with_second_header,
+import ./runs/list_model { cell_break, check_run }
+import ./runs/sloppy_lists {
+  Column, Damage, Mistake, Row, Wording, sloppy_list, with_break, with_second_header,
 }
-import ./stray_quotes
 
 // Runs `scene` on a machine that has the example's files, plain.json and dollar.json.
 pub fn with_tool(scene: fn()) {
@@ -33,199 +31,10 @@ test "the example is quoted from a file or from standard input" with scenarios {
   })
 }
 
-test "a note never changes the output, unless it's taken for rows" (text: Text) with scenarios {
-  note = each("", ",a,b,c,d,e\n", ",A,a,,10,5\n") + text
-  cell = "\"{note.replace("\"", "\"\"")}\""
-  input = "notes,{short_header}{cell},A,a,,10,5\n{cell},,,,,\n{cell},B,b,,10,6\n"
-  with_tool(() => {
-    outcome = run_command("plain.json", input: input)
-    quote = quote_header + "A,a,10,1,10,5.00,CNY\nB,b,10,1,10,6.00,CNY\n"
-    match stray_quotes.judge(note, 0, 6, false) {
-      :one_cell => expect outcome == CommandResult { stdout: quote }
-      :doubtful => {
-        expect outcome.exit_code == 0 and outcome.stdout == quote
-        lines = note.count("\n") + 1
-        expect outcome.stderr == [2, 2 + lines, 2 + 2 * lines].map(cell_warning).join("")
-      }
-      :joined_rows => expect outcome.exit_code == 2 and outcome.stdout == quote_header
-    }
-  })
-}
-
-test "two stray quotation marks neither show a cost nor lose a product" with scenarios {
-  (column, rows) = each(
-    (2, "A,\"Lamp,100,100,41,12,10,60,40,40,SECRET\nB,Lamp 5\",100,100,44,12,10,60,40,40,\n"),
-    (11, "A,Lamp,100,100,41,12,10,60,40,40,\"note\nB,Lamp,100,100,44,12,10,60,40,40,size 5\"\n"),
-  )
-  with_tool(() => {
-    expect run_command("buyer.json", input: notes_header + rows) == CommandResult {
-      exit_code: 2,
-      stdout: quote_header,
-      stderr: "export-quote: line 2: the cell in column {column} seems to hold other rows. Look for a stray quotation mark, or put the cell on one line. The quote is unfinished, so don't send it\n",
-    }
-  })
-}
-
-test "a real note or name may have several lines" with scenarios {
-  rows = """
-    A,"Lamp, white
-    台灯",,10,5,,,,,,"Ask Chen, Li or Wu.
-
-    1,000 pcs at 4.80, 2,000 at 4.50,
-    size 5"", in red, green, blue, black or white"
-    B,b,,10,6,,,,,,
-    """
-  with_tool(() => {
-    expect run_command("plain.json", input: notes_header + rows) == CommandResult {
-      stdout: quote_header + """
-        "A","Lamp, white
-        台灯","10","1","10","5.00","CNY"
-        B,b,10,1,10,6.00,CNY
-
-        """,
-      stderr: cell_warning(2),
-    }
-  })
-}
-
-test "a note that may hide a row is accepted with a warning" with scenarios {
-  input = "sku,name,moq,from_units,cost_cny,notes\nA,a,,10,5,\"sizes\n36, 37, 38, 39, 40, 41\"\nB,b,,10,6,"
-  with_tool(() => {
-    expect run_command("plain.json", input: input) == CommandResult {
-      stdout: quote_header + "A,a,10,1,10,5.00,CNY\nB,b,10,1,10,6.00,CNY\n",
-      stderr: cell_warning(2),
-    }
-  })
-}
-
-fn cell_warning(line: Int) -> Text {
-  "export-quote: line {line}: warning: a cell in this row has a line break and a comma. Check that it doesn't hold other rows before you send the quote\n"
-}
-
-test "a short row that's lost in a note gets a warning" with scenarios {
-  rows = "A,Lamp,,100,42,10,5,40,30,20,\"ask Chen\nB,Cable,7 a metre\"\n{plug_row}"
-  with_tool(() => {
-    expect run_command("dollar.json", input: notes_header + rows)
-      == CommandResult { stdout: quote_header + quoted_lamp + quoted_plug, stderr: cell_warning(2) }
-  })
-}
-
-test "a cost that's joined to a name gets a warning, and the name is saved as it is"
-    with scenarios {
-  rows = "{plug_row}A,\"Lamp,cost ¥41\nB,Cable 12\",,100,7,10,5,40,30,20,\n"
-  with_tool(() => {
-    expect run_command("dollar.json -o q.csv", input: notes_header + rows)
-      == CommandResult { stderr: cell_warning(3) }
-    expect scenarios.read_file("q.csv") is some(saved) and saved.contains("cost ¥41\nB,Cable 12")
-  })
-}
-
-test "a skipped row gets the warning too, but a line break alone gets none" with scenarios {
-  rows = """
-    A,Lamp,,100,42,10,5,40,30,20,"ask Chen
-    by May"
-    ,,,,,,,,,,"deposit first,
-    then the rest"
-    B,Cable,,100,7,10,5,40,30,20,
-
-    """
-  with_tool(() => {
-    expect run_command("dollar.json", input: notes_header + rows) == CommandResult {
-      stdout: quote_header + quoted_lamp + quoted_cable,
-      stderr: cell_warning(4),
-    }
-  })
-}
-
 test "a list needn't end with a line break" with scenarios {
   with_tool(() => {
     expect run_command("dollar.json", input: notes_header + lamp_row + cable_row.trim_end())
       == CommandResult { stdout: quote_header + quoted_lamp + quoted_cable }
-  })
-}
-
-test "a product with a bad row is left out whole, and the rest are quoted" with scenarios {
-  with_tool(() => {
-    expect run_command("plain.json", input: short_header + "A,a,,10,5\n,,,50,\nC,c,,1,1\nB,b,,10,6")
-      == CommandResult {
-        exit_code: 1,
-        stdout: quote_header + "B,b,10,1,10,6.00,CNY\n",
-        stderr: """
-          export-quote: line 3: cost_cny is blank, so "A" is left out
-          export-quote: line 4: neither the list nor the buyer's file gives a carton, so "C" is left out
-          export-quote: the quote lacks 2 products
-
-          """,
-      }
-  })
-}
-
-test "a product whose SKU was forgotten doesn't lend its cost to the one above" with scenarios {
-  rows = """
-    PB-310,Power bank,200,200,152,40,17.2,40,30,22,20000 mAh
-    ,Power bank,200,500,60,80,15,40,30,22,5000 mAh
-    """
-  with_tool(() => {
-    expect run_command("buyer.json", input: notes_header + rows) == CommandResult {
-      exit_code: 1,
-      stdout: quote_header,
-      stderr: """
-        export-quote: line 3: carton_units differs from line 2, so "PB-310" is left out
-        export-quote: the quote lacks 1 product
-
-        """,
-    }
-  })
-}
-
-test "a remark above a row with no SKU stops the run, and nothing is saved" with scenarios {
-  remark = "by air from here,,,,,,,,,,\n"
-  (line, rows) = each(
-    (3, "{lamp_row}{remark},,,1000,70,,,,,,\n{cable_row}"),
-    (
-      4,
-      "{lamp_row},,,500,40,,,,,,\nRemark,new mould from here,,,,,,,,,\n,,,,,,,,,,ask Chen\n,,,1000,35,,,,,,\n",
-    ),
-    (3, "{lamp_row}{remark}{remark},,,1000,70,,,,,,\n"),
-    (2, "{remark},,,1000,70,,,,,,\n{lamp_row}"),
-  )
-  with_tool(() => {
-    expect run_command("dollar.json -o q.csv", input: notes_header + rows) == CommandResult {
-      exit_code: 2,
-      stderr: "export-quote: line {line}: this looks like a remark, so we can't tell whose row is below it. Remove the remark, or give the row below its SKU. The quote wasn't saved\n",
-    }
-
-    expect scenarios.read_file("q.csv") is none
-  })
-}
-
-test "a title above a SKU, or at the end of the list, is left out and named" with scenarios {
-  rows = """
-    Lamps,,,,,,,,,,
-    A,Lamp,,100,42,10,5,40,30,20,
-    ,,,1000,35,,,,,,
-    Cables,,,,,,,,,,
-    B,Cable,,100,7,10,5,40,30,20,
-    Valid for 30 days,,,,,,,,,,
-
-    """
-  with_tool(() => {
-    expect run_command("dollar.json", input: notes_header + rows) == CommandResult {
-      exit_code: 1,
-      stdout: quote_header + """
-        A,Lamp,10,10,100,7.82,USD
-        A,Lamp,10,100,1000,6.57,USD
-        B,Cable,10,10,100,1.57,USD
-
-        """,
-      stderr: """
-        export-quote: line 2: from_units is blank, so "Lamps" is left out
-        export-quote: line 5: from_units is blank, so "Cables" is left out
-        export-quote: line 7: from_units is blank, so "Valid for 30 days" is left out
-        export-quote: the quote lacks 3 products
-
-        """,
-    }
   })
 }
 
@@ -407,18 +216,6 @@ test "a price that's too large is left out" with scenarios {
     expect outcome.stderr.contains(
       `line 2: its price would be above 100 trillion, so "A" is left out`
     )
-  })
-}
-
-test "a row that can't be read stops the quote before the product that it may belong to"
-    with scenarios {
-  with_tool(() => {
-    expect run_command("plain.json", input: short_header + "A,a,,10,5\nB,b,,10,6\n,,,1,000,7")
-      == CommandResult {
-        exit_code: 2,
-        stdout: quote_header + "A,a,10,1,10,5.00,CNY\n",
-        stderr: "export-quote: line 4: the row has 6 cells, but the header has 5. The quote is unfinished, so don't send it\n",
-      }
   })
 }
 
@@ -913,70 +710,6 @@ test "the costing sheet shows what a promised price earns" with scenarios {
   })
 }
 
-test "a damaged file is quoted or reported, and never crashes the program" (
-  is_list: Bool,
-  position: u16,
-  new_byte: u8?,
-) with scenarios {
-  var damaged = if is_list { copy example_list } else { copy example_buyer }
-  index = Int(position) % damaged.size
-  if new_byte is some(byte) { damaged[index] = byte } else { damaged.truncate(index) }
-  with_tool(() => {
-    scenarios.write_file(if is_list { "factory.csv" } else { "buyer.json" }, damaged)
-    outcome = run_command("buyer.json factory.csv")
-    expect outcome.exit_code <= 2
-    expect outcome.exit_code == 0 or not outcome.stderr.is_empty()
-    if is_list { check_run(damaged, buyers.parse(example_buyer), outcome) }
-  })
-}
-
-// Runs a list for the example's buyer, and checks the outcome against a plain reading of it.
-fn run_checked(list: [u8]) -> CommandResult {
-  outcome = run_command("buyer.json", input: list.replace(cell_break, "\n"))
-  check_run(list, buyers.parse(example_buyer), outcome)
-  outcome
-}
-
-test "after any one slip in the example, each product is quoted whole or reported" with scenarios {
-  slip = each("", ",", "\"", "\n", "0")
-  with_tool(() => {
-    for at in 0..example_list.size {
-      _ = run_checked(concat([example_list[..at], slip, example_list[at + 1..]]))
-    }
-  })
-}
-
-test "two stray quotation marks on any two lines of the example stop the run" with scenarios {
-  lines = example_list.utf8_lossy().lines().map(line => line.split(',').map(cell => Text(cell)))
-  column = each(0..11)
-  with_tool(() => {
-    for first in 0..lines.size {
-      for last in first + 1..lines.size {
-        var rows = copy lines
-        rows[first][column].insert(0, "\"")
-        rows[last][column].add("\"")
-        expect run_checked(rows.map(row => row.join(",")).join("\n")).exit_code == 2
-      }
-    }
-  })
-}
-
-test "in a badly filled or damaged list, each product is quoted whole or reported" (
-  mistakes: [Mistake?; 6],
-  turn: Column,
-  damage: Damage,
-) with scenarios {
-  with_tool(() => {
-    for each_damage in [Damage.undamaged, damage] {
-      for line_ending in ["\n", "\r\n"] {
-        list = sloppy_list(mistakes.filter_map(it => it), turn, each_damage, line_ending)
-        outcome = run_checked(list)
-        expect not outcome.stdout.contains("SECRET") or each_damage.moves_a_comma()
-      }
-    }
-  })
-}
-
 test "in a badly filled list, each promise goes to its own product" (
   mistakes: [Mistake?; 3],
   turn: Column,
@@ -1014,20 +747,6 @@ test "--costing changes nothing else about a run, and has a row for each of the 
   })
 }
 
-test "a row gets one warning just if a cell has a line break and a comma, wherever that is"
-    with scenarios {
-  cell = each(Quoted.all)
-  with_tool(() => {
-    // These are the header, a product's first and later rows, a skipped row and the last one.
-    for line in [0, 1, 2, 3, 8] {
-      for column in 0..=11 {
-        mistakes: List<Mistake> = [:only_a_note(3), :quoted(line, column, cell)]
-        _ = run_checked(sloppy_list(mistakes, 0, :undamaged, "\n"))
-      }
-    }
-  })
-}
-
 test "wherever a list has a second header, the run stops there and prints no wrong row" (
   swaps: [(Column, Column); 3],
   has_mark: Bool,
@@ -1058,15 +777,5 @@ test "a row stops the run just if its quantity and its cost are two different wo
   quantity = cells[each(0..7)]
   with_tool(() => {
     for cost in cells { _ = run_checked(with_break(line, turn, quantity, cost)) }
-  })
-}
-
-test "wherever a list has remarks, they change nothing in the quote, or else the run stops" (
-  insertions: [Insertion?; 4],
-) with scenarios {
-  with_tool(() => {
-    whole = run_checked(with_remarks([]))
-    outcome = run_checked(with_remarks(insertions.filter_map(it => it)))
-    expect outcome.stdout == whole.stdout or outcome.exit_code == 2
   })
 }

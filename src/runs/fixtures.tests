@@ -2,7 +2,9 @@
 //
 // A name that ends in `_list` or `_quote` is a whole file, with its header. One that ends in `_row`
 // is a line of a list, and one that begins with `quoted_` is a line of a quote.
-import server/scenarios
+import server/scenarios { CommandResult, run_command }
+import ../buyers
+import ./list_model { cell_break, check_run }
 
 pub const example_buyer: [u8] = embed "../../examples/buyer.json"
 pub const example_list: [u8] = embed "../../examples/factory.csv"
@@ -20,6 +22,13 @@ pub const example_quote = """
   PB-310,Power bank 20000 mAh,24,42,1008,26.49,USD
 
   """
+
+// Runs a list for the example's buyer, and checks the outcome against a plain reading of it.
+pub fn run_checked(list: [u8]) -> CommandResult {
+  outcome = run_command("buyer.json", input: list.replace(cell_break, "\n"))
+  check_run(list, buyers.parse(example_buyer), outcome)
+  outcome
+}
 
 // Writes plain.json, for a buyer who pays the cost, in cartons of 10 for the products A and B.
 pub fn write_plain_buyer(currency_in_yuan: Str = "1", margin_percent: Str = "0") {

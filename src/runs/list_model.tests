@@ -5,10 +5,10 @@
 import csv
 import unicode
 import server/scenarios { CommandResult }
-import ./buyers { Buyer }
-import ./costing { Carton, Count, Figure, Money, Percent, Positive }
-import ./pricing { Break, Product }
-import ./promises
+import ../buyers { Buyer }
+import ../costing { Carton, Count, Figure, Money, Percent, Positive }
+import ../pricing { Break, Product }
+import ../promises
 
 // This stands for a line break that really is inside a cell.
 pub const cell_break = "¶"
