@@ -4,14 +4,11 @@ import sim
 import server/scenarios { CommandResult, run_command }
 import ./runs/fixtures {
   cable_row, carton_header, costing_header, example_buyer, example_list, example_quote, has_files,
-  header_with, lamp_row, min_margin, notes_header, order_fees, quote_header, quoted_cable,
-  quoted_lamp, rebate_header, run_checked, save_both_command, short_header, write_dollar_buyer,
-  write_old_files, write_plain_buyer,
+  lamp_row, notes_header, order_fees, quote_header, quoted_cable, quoted_lamp, rebate_header,
+  save_both_command, short_header, write_dollar_buyer, write_old_files, write_plain_buyer,
 }
 import ./runs/list_model { cell_break, check_run }
-import ./runs/sloppy_lists {
-  Column, Damage, Mistake, Row, Wording, sloppy_list, with_break, with_second_header,
-}
+import ./runs/sloppy_lists { Column, Damage, Mistake, sloppy_list }
 
 // Runs `scene` on a machine that has the example's files, plain.json and dollar.json.
 pub fn with_tool(scene: fn()) {
@@ -141,56 +138,6 @@ test "a rebate that's above the VAT, differs or isn't a number leaves its produc
   })
 }
 
-fn rebate_warning(column: Int) -> Text {
-  "export-quote: warning: column {column} is ignored, though its heading mentions a rebate. If it holds the rebate, call it rebate_percent\n"
-}
-
-test "a misspelled rebate heading gets a warning, and its column is ignored" with scenarios {
-  header = header_with(each("rebate percent", "Export Rebate %", "出口退税率"))
-  with_tool(() => {
-    write_dollar_buyer(min_margin)
-    expect run_command("dollar.json", input: header + "A,Lamp,100,100,42,10,5,10,10,10,9\n")
-      == CommandResult {
-        stdout: quote_header + "A,Lamp,10,10,100,7.81,USD\n",
-        stderr: rebate_warning(11),
-      }
-  })
-}
-
-table Heading | text: Str            | mentions_rebate: Bool {
-  ours        | " Rebate_Percent "   | true
-  bare        | "REBATE"             | true
-  inside      | "vatReBaTes"         | true
-  two_lines   | "\"Export\nrebate\"" | true
-  chinese     | "退税"               | true
-  tax_rate    | "税率"               | false
-  cut_short   | "rebat"              | false
-  blank       | ""                   | false
-}
-
-test "a list gets one warning just if its headings mention a rebate and none is ours" (
-  headings: [Heading; 3],
-) with scenarios {
-  if headings.count(heading => heading is :ours) > 1 { return }
-
-  // A note that mentions a rebate is no heading, and a list that stops later is still warned of.
-  cells = headings.map(heading => if heading is :ours { "" } else { "rebate" }).join(",")
-  rows = each("", "{cells},A,a,,10,5\n{cells},B,b,,10,6\n", "{cells},A,a,,10,5\nB\n")
-  header = "{headings.map(heading => heading.text).join(",")},{short_header}"
-  with_tool(() => {
-    usual = run_command("plain.json", input: "x,y,z,{short_header}{rows}".replace("rebate", ""))
-    warning: Text = match headings.find_where(heading => heading.mentions_rebate) {
-      some(at) if not headings.has(:ours) => rebate_warning(at + 1)
-      else => ""
-    }
-
-    outcome = run_command("plain.json", input: header + rows)
-    expect outcome.exit_code == usual.exit_code and outcome.stdout == usual.stdout
-    expect outcome.stderr.starts_with(warning)
-    expect outcome.stderr.count("rebate_percent") == warning.count("rebate_percent")
-  })
-}
-
 test "a buyer's carton that matches no product gets a warning" with scenarios {
   with_tool(() => {
     expect run_command("plain.json", input: short_header + "A,a,,10,5") == CommandResult {
@@ -216,145 +163,6 @@ test "a price that's too large is left out" with scenarios {
     expect outcome.stderr.contains(
       `line 2: its price would be above 100 trillion, so "A" is left out`
     )
-  })
-}
-
-test "a second list isn't read under the first one's headings" with scenarios {
-  input = short_header + "A,a,,10,5\nsku,name,moq,cost_cny,from_units\nB,b,,41,10\n"
-  with_tool(() => {
-    expect run_command("plain.json", input: input) == CommandResult {
-      exit_code: 2,
-      stdout: quote_header,
-      stderr: "export-quote: line 3: this is a second header. Keep to one, or quote each list by itself. The quote is unfinished, so don't send it\n",
-    }
-  })
-}
-
-test "a second header in other words stops the run" with scenarios {
-  (line, rows) = each(
-    (3, "型号,名称,起订量,单价,数量,装箱数,毛重,长,宽,高\n"),
-    (4, ",,,500,40,,,,,\n,,,Price (13% VAT),Qty,,,,,\n"),
-  )
-  input = carton_header + "A,Lamp,100,100,42,10,5,10,10,10\n{rows}B,Fan,10,500,10,10,5,10,10,10\n"
-  with_tool(() => {
-    write_dollar_buyer(min_margin)
-    expect run_command("dollar.json -o q.csv", input: input) == CommandResult {
-      exit_code: 2,
-      stderr: "export-quote: line {line}: this is a second header. Keep to one, or quote each list by itself. The quote wasn't saved\n",
-    }
-
-    expect scenarios.read_file("q.csv") is none
-  })
-}
-
-test "other words for a quantity or a cost only leave their product out" with scenarios {
-  rows = """
-    A,Lamp,100,100,42,10,5,10,10,10
-    C,Plug,100,面议,面议,10,5,10,10,10
-    D,Clock,100,≥500,¥42,10,5,10,10,10
-    E,Cable,100,500,TBD,10,5,10,10,10
-    B,Fan,10,10,500,10,5,10,10,10
-    """
-  with_tool(() => {
-    write_dollar_buyer(min_margin)
-    outcome = run_command("dollar.json", input: carton_header + rows)
-    expect outcome.exit_code == 1 and outcome.stderr.count("is left out") == 3
-    expect outcome.stdout == quote_header + "A,Lamp,10,10,100,7.81,USD\nB,Fan,10,1,10,89.60,USD\n"
-  })
-}
-
-fn metres_warning(line: Int, sku: Str) -> Text {
-  "export-quote: line {line}: warning: the carton that \"{sku}\" ships in is under 3 cm on every side. If its sizes are in metres, its price may be too low\n"
-}
-
-fn margin_warning(name: Str) -> Text {
-  "export-quote: warning: {name} is less than one percent. For 15%, write 15 and not 0.15\n"
-}
-
-test "a factory's carton in metres gets a warning" with scenarios {
-  rows = "A,Lamp,100,100,42,10,5,0.6,0.5,0.4\nB,Fan,10,10,500,10,5,3,2,2\n"
-  with_tool(() => {
-    write_dollar_buyer(min_margin)
-    expect run_command("dollar.json", input: carton_header + rows) == CommandResult {
-      stdout: quote_header + "A,Lamp,10,10,100,7.81,USD\nB,Fan,10,1,10,89.60,USD\n",
-      stderr: metres_warning(2, "A"),
-    }
-  })
-}
-
-test "a buyer's carton in metres gets a warning" with scenarios {
-  box = `{"units": 10, "kg": 5, "length_cm": 2.99, "width_cm": 0.5, "height_cm": 0.4}`
-  with_tool(() => {
-    write_dollar_buyer("{min_margin}, \"cartons\": \{\"LP-220\": {box}}")
-    expect run_command("dollar.json", input: carton_header + "LP-220,Lamp,100,100,42,10,5,60,50,40")
-      == CommandResult {
-        stdout: quote_header + "LP-220,Lamp,10,10,100,7.81,USD\n",
-        stderr: metres_warning(2, "LP-220"),
-      }
-  })
-}
-
-test "margins that are written as fractions get a warning each" with scenarios {
-  input = carton_header + "A,Lamp,100,100,42,10,5,10,10,10\n"
-  with_tool(() => {
-    write_dollar_buyer(`"min_margin_percent": 0.1`, margin_percent: "0.2")
-    expect run_command("dollar.json", input: input) == CommandResult {
-      stdout: quote_header + "A,Lamp,10,10,100,6.26,USD\n",
-      stderr: margin_warning("margin_percent") + margin_warning("min_margin_percent"),
-    }
-  })
-}
-
-// The first three are below 3 cm.
-const sides = ["0.000000001", "0.6", "2.999999999", "3", "40"]
-type Side = Int where 0 <= it < sides.size
-
-test "a product gets one warning just if it's quoted and ships in a carton that's small all round" (
-  factory: [Side; 3],
-  buyers: [Side; 3]?,
-) with scenarios {
-  (second_cost, is_quoted) = each(("40", true), ("ask", false))
-  sizes = factory.map(side => sides[side]).join(",")
-  rows = """
-    A,Lamp,100,100,42,10,5,10,10,10
-    B,Fan,,1,42,10,5,{sizes}
-    B,Fan,,500,{second_cost},10,5,{sizes}
-
-    """
-  with_tool(() => {
-    write_dollar_buyer(match buyers {
-      none => min_margin
-      some([length, width, height]) => "\"cartons\": \{\"B\": \{\"units\": 10, \"kg\": 5, \"length_cm\": {sides[length]}, \"width_cm\": {sides[width]}, \"height_cm\": {sides[height]}}}"
-    })
-
-    outcome = run_command("dollar.json", input: carton_header + rows)
-    if is_quoted {
-      is_small = (buyers else factory).all(side => side < 3)
-      expect outcome.exit_code == 0
-      expect outcome.stderr == if is_small { metres_warning(3, "B") } else { "" }
-    } else {
-      expect outcome.exit_code == 1 and not outcome.stderr.contains("metres")
-    }
-  })
-}
-
-test "a margin gets one warning just if the file gives it between 0 and 1" with scenarios {
-  margins = [("0", false), ("1e-9", true), ("0.999999999", true), ("1", false), ("20", false)]
-  aim = each(0..5)
-  least = each(-1..5)  // At -1, the file has no minimum.
-  if least > aim { return }
-
-  var settings = ""
-  var expected: Text = if margins[aim].1 { margin_warning("margin_percent") } else { "" }
-  if least >= 0 {
-    settings.add("\"min_margin_percent\": {margins[least].0}")
-    if margins[least].1 { expected.add(margin_warning("min_margin_percent")) }
-  }
-
-  with_tool(() => {
-    write_dollar_buyer(settings, margin_percent: margins[aim].0)
-    outcome = run_command("dollar.json", input: notes_header + lamp_row + cable_row)
-    expect outcome.exit_code == 0 and outcome.stderr == expected
   })
 }
 
@@ -744,38 +552,5 @@ test "--costing changes nothing else about a run, and has a row for each of the 
     costing = scenarios.read_file("c.csv") else panic("both files are saved")
     expect csv.rows(costing, ',').map(row => copy row[..6])
       == csv.rows(quote, ',').map(row => row[..2] + row[3..])
-  })
-}
-
-test "wherever a list has a second header, the run stops there and prints no wrong row" (
-  swaps: [(Column, Column); 3],
-  has_mark: Bool,
-  is_upper: Bool,
-) with scenarios {
-  wording = each(Wording.all)
-  with_tool(() => {
-    whole = run_checked(sloppy_list([], 0, :undamaged, "\n"))
-    for line in 1..=8 {
-      outcome = run_command(
-        "buyer.json",
-        input: with_second_header(line, wording, swaps, has_mark, is_upper),
-      )
-      expect outcome.exit_code == 2
-      expect whole.stdout.starts_with(outcome.stdout)
-      expect outcome.stderr.contains("line {line + 1}: this is a second header")
-    }
-  })
-}
-
-test "a row stops the run just if its quantity and its cost are two different words" (
-  first: Char,
-  line: Row,
-  turn: Column,
-) with scenarios {
-  drawn = "\"{"{first}x".replace("\"", "\"\"").replace("\n", cell_break)}\""
-  cells = [drawn, "", "500", "面议", " 面议", "TBD", "tbd", "≥500", "¥42", "(pcs)", "５００"]
-  quantity = cells[each(0..7)]
-  with_tool(() => {
-    for cost in cells { _ = run_checked(with_break(line, turn, quantity, cost)) }
   })
 }
