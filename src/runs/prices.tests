@@ -1,12 +1,40 @@
-// How rising costs, an order's fees, extra tiers, rebates and the buyer's cartons change a quote.
+// How the factory's costs and the buyer's terms decide a quote's prices.
 import server/scenarios { CommandResult, run_command }
 import ../main { with_tool }
 import ./fixtures {
-  example_buyer, example_quote, lamp_row, notes_header, order_fees, quote_header, rebate_header,
-  short_header, write_dollar_buyer, write_plain_buyer,
+  carton_header, example_buyer, example_quote, lamp_row, min_margin, notes_header, order_fees,
+  quote_header, rebate_header, short_header, write_dollar_buyer, write_plain_buyer,
 }
 
 const two_break_list = notes_header + lamp_row + ",,,1000,35,,,,,,\n"
+
+test "prices in yen have no places, and a bulky carton pays by volume" with scenarios {
+  yen_buyer = `
+    {"currency": "JPY", "currency_in_yuan": 0.05, "freight_per_kg": 70, "freight_per_cbm": 15000,
+     "margin_percent": 20, "min_margin_percent": 10, "rounding": [{"step": 10}]}
+    `
+  rows = "A,Lamp,100,100,42,10,5,60,50,40\n,,,1000,35,,,,,\n"
+  with_tool(() => {
+    scenarios.write_file("yen.json", yen_buyer)
+    expect run_command("yen.json", input: carton_header + rows) == CommandResult {
+      stdout: quote_header + "A,Lamp,10,10,100,1280,JPY\nA,Lamp,10,100,1000,1100,JPY\n",
+    }
+  })
+}
+
+test "a step of half a cent gives three places, and tiers that round alike merge" with scenarios {
+  rows = "T,Cable tie,,1000,0.35,1000,10,40,30,20\n,,,5000,0.343,,,,,\n,,,20000,0.28,,,,,\n"
+  with_tool(() => {
+    write_dollar_buyer(min_margin + `, "rounding": [{"step": 0.005}]`)
+    expect run_command("dollar.json", input: carton_header + rows) == CommandResult {
+      stdout: quote_header + """
+        T,Cable tie,1000,1,1000,0.070,USD
+        T,Cable tie,1000,20,20000,0.055,USD
+
+        """,
+    }
+  })
+}
 
 test "a cost that rises with quantity lifts the smaller orders, with a warning" with scenarios {
   with_tool(() => {
@@ -114,6 +142,24 @@ test "a buyer's carton that matches no product gets a warning" with scenarios {
     expect run_command("plain.json", input: short_header + "A,a,,10,5") == CommandResult {
       stdout: quote_header + "A,a,10,1,10,5.00,CNY\n",
       stderr: "export-quote: warning: the buyer has a carton for \"B\", which isn't in the list\n",
+    }
+  })
+}
+
+test "a list with no cartons is quoted only where the buyer has one" with scenarios {
+  box = `{"units": 10, "kg": 5, "length_cm": 40, "width_cm": 30, "height_cm": 20}`
+  rows = "A,Lamp,100,100,42\nB,Fan,100,100,70\n"
+  with_tool(() => {
+    write_dollar_buyer("{min_margin}, \"cartons\": \{\"A\": {box}, \"LP-999\": {box}}")
+    expect run_command("dollar.json", input: short_header + rows) == CommandResult {
+      exit_code: 1,
+      stdout: quote_header + "A,Lamp,10,10,100,7.81,USD\n",
+      stderr: """
+        export-quote: line 3: neither the list nor the buyer's file gives a carton, so "B" is left out
+        export-quote: warning: the buyer has a carton for "LP-999", which isn't in the list
+        export-quote: the quote lacks 1 product
+
+        """,
     }
   })
 }

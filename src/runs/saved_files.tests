@@ -4,8 +4,9 @@ import sim
 import server/scenarios { CommandResult, run_command }
 import ../main { with_tool }
 import ./fixtures {
-  cable_row, carton_header, costing_header, example_quote, has_files, order_fees, quote_header,
-  rebate_header, save_both_command, short_header, write_dollar_buyer, write_old_files,
+  cable_row, carton_header, costing_header, example_buyer, example_list, example_quote, has_files,
+  min_margin, order_fees, quote_header, rebate_header, save_both_command, short_header,
+  write_dollar_buyer, write_old_files,
 }
 import ./list_model { cell_break }
 import ./sloppy_lists { Column, Damage, Mistake, sloppy_list }
@@ -58,6 +59,8 @@ test "--out never replaces an input" with scenarios {
   with_tool(() => {
     expect run_command("buyer.json factory.csv -o {each("buyer.json", "./factory.csv")}")
       == CommandResult { exit_code: 2, stderr: "export-quote: --out is one of the inputs\n" }
+    expect scenarios.read_file_bytes("buyer.json") == example_buyer
+    expect scenarios.read_file_bytes("factory.csv") == example_list
   })
 }
 
@@ -139,6 +142,25 @@ test "--costing is never an input, even a missing one" with scenarios {
     expect run_command("{inputs} -o q.csv --costing {name}")
       == CommandResult { exit_code: 2, stderr: "export-quote: --costing is one of the inputs\n" }
     expect has_files(none, none) and scenarios.read_file("list.csv") == rebated_list
+  })
+}
+
+test "neither file is created if a SKU comes back" with scenarios {
+  rows = """
+    A,Lamp,100,100,42,10,5,40,30,20
+    B,Fan,100,100,70,10,5,40,30,20
+    A,Lamp,100,1000,35,10,5,40,30,20
+
+    """
+  with_tool(() => {
+    write_dollar_buyer(min_margin)
+    scenarios.write_file("list.csv", carton_header + rows)
+    expect run_command(save_both_command) == CommandResult {
+      exit_code: 2,
+      stderr: "export-quote: line 4: A is also on line 2. Keep a product's rows together. The quote wasn't saved\n",
+    }
+
+    expect has_files(none, none)
   })
 }
 
