@@ -1,14 +1,9 @@
+import ./samples { free_in_yuan }
+
 // 100 units in 10 kg and 0.06 cubic meters.
 const box = Carton { units: 100, kg: 10, length_cm: 50, width_cm: 40, height_cm: 30 }
 
-const no_freight = Route {
-  exchange_rate: 7,
-  per_kg: 0,
-  per_cbm: 0,
-  min_freight: 0,
-  shipment_cny: 0,
-  vat: 13,
-}
+const no_freight = Route { ..free_in_yuan, exchange_rate: 7 }
 
 fn boxes(cartons: Count, cost: Positive) -> Order {
   Order { cartons, carton: box, cost, rebate: 0 }

@@ -1,20 +1,11 @@
-import ./costing { Carton }
 import ./pricing { Break }
 import ./rounding { Band }
-
-const by_sea = Route {
-  exchange_rate: 7,
-  per_kg: 0.5,
-  per_cbm: 100,
-  min_freight: 50,
-  shipment_cny: 700,
-  vat: 13,
-}
+import ./samples { by_sea, lamp_carton }
 
 const lamp = Product {
   min_order: 1,
   breaks: [Break { quantity: 100, cost: 42 }, Break { quantity: 1000, cost: 49 }],
-  carton: Carton { units: 10, kg: 5, length_cm: 40, width_cm: 30, height_cm: 20 },
+  carton: lamp_carton,
   rebate: 13,
 }
 

@@ -1,29 +1,15 @@
 import ./costing { Figure, Money }
 import ./promises
 import ./rounding { Band }
+import ./samples { free_in_yuan, outline, product_with, usual_tiers }
 
 const box = Carton { units: 48, kg: 12, length_cm: 50, width_cm: 40, height_cm: 30 }
 
 // With these, a price is the cost, rounded up to a tenth.
-const at_cost = Terms {
-  route: Route {
-    exchange_rate: 1,
-    per_kg: 0,
-    per_cbm: 0,
-    min_freight: 0,
-    shipment_cny: 0,
-    vat: 13,
-  },
-  margin: 0,
-  min_margin: 0,
-  bands: [Band { step: 0.1 }],
-}
+const at_cost = Terms { route: free_in_yuan, margin: 0, min_margin: 0, bands: [Band { step: 0.1 }] }
 
 fn quoted(min_order: Count, costs: [(Count, Positive)], terms: Terms = at_cost) -> List<Text> {
-  breaks = costs.map(((quantity, cost)) => Break { quantity, cost })
-  found =
-    quote(Product { min_order, breaks, carton: box, rebate: 0 }, terms) else panic("too large")
-  found.map(tier => "{tier.cartons} at {tier.price.text().without_trailing_zeros()}")
+  outline(usual_tiers(product_with(costs, box, min_order), terms))
 }
 
 test "a break moves up to the next full carton" {
