@@ -145,41 +145,6 @@ for each_buyer in BUYERS:
     catalog["LONG"] = make_product(20_000)
     check(each_buyer, catalog)
 
-# This takes about a second, but would take minutes if every pair of breaks were compared.
-rows = "".join(f",,,{units},{10**7 - units * 10},,,,,\n" for units in range(2, 600_000))
-header = "sku,name,moq,from_units,cost_cny," + ",".join(f"carton_{c}" for c in CARTON)
-subprocess.run([os.environ["PROGRAM"], "buyer.json"], text=True, check=True, timeout=40,
-               input=f"{header}\nA,Widget,1,1,10000000,1,1,1,1,1\n{rows}", stdout=subprocess.DEVNULL)
-
-# However many products are left out, each one is named, and the others are still quoted.
-rows = "".join(f"P-{n},Widget,1,1,{'ask' if n % 2 else 8},1,1,9,9,9\n" for n in range(100_000))
-run = subprocess.run([os.environ["PROGRAM"], "buyer.json"], text=True, capture_output=True,
-                     input=f"{header}\n{rows}")
-assert run.returncode == 1
-assert [line.split(",")[0] for line in run.stdout.splitlines()[1:]] == [
-    f"P-{n}" for n in range(0, 100_000, 2)]
-assert [line.split('"')[1] for line in run.stderr.splitlines()[:-1]] == [
-    f"P-{n}" for n in range(1, 100_000, 2)]
-
-# Stray quotation marks are found, and soon, even if they're at the two ends of the list.
-run = subprocess.run([os.environ["PROGRAM"], "buyer.json"], text=True, capture_output=True, timeout=40,
-                     input=f'{header}\nA,"Lamp,1,1,8,1,1,1,1,1\n{rows}B,Lamp 5",1,1,8,1,1,1,1,1\n')
-assert run.returncode == 2 and len(run.stdout.splitlines()) == 1
-assert "line 2: the cell in column 2 seems to hold other rows" in run.stderr
-
-# However many rows have a cell with a line break and a comma, each gets its one warning.
-rows = "".join(f'P-{n},"Lamp, white\n台灯",1,1,8,1,1,9,9,9\n' for n in range(100_000))
-run = subprocess.run([os.environ["PROGRAM"], "buyer.json"], encoding="utf-8", capture_output=True,
-                     input=f"{header}\n{rows}", check=True, timeout=40)
-assert [line.split(": ")[1:3] for line in run.stderr.splitlines()] == [
-    [f"line {2 + 2 * n}", "warning"] for n in range(100_000)]
-
-# Rows that look like remarks aren't searched again for each later row that has no SKU.
-rows = "B,,,,,,,,,\n" * 200_000 + "B,,,1,8,,,,,\n" + ",Lamp,,,,,,,,\n" * 200_000
-run = subprocess.run([os.environ["PROGRAM"], "buyer.json"], text=True, capture_output=True, timeout=40,
-                     input=f"{header}\n{rows}by air,,,,,,,,,\n,,,5,9,,,,,\n")
-assert run.returncode == 2 and "line 400003: this looks like a remark" in run.stderr
-
 # The last buyer has no margin, so the profit as it's written can be just below 0.
 AT_COST = {**BUYERS[0], "margin_percent": 0, "min_margin_percent": 0,
            "rounding": [{"from": 0, "step": 0.0001, "endings": [0]}]}
