@@ -1,5 +1,6 @@
 #!/usr/bin/env python3
-"""Gives the built program its list in each way that a shell can, and checks what becomes of the files."""
+"""Gives the built program its list in each way that a shell can. No output may replace the list's file,
+and a change to that file has to stop the run."""
 import itertools
 import os
 import pathlib
@@ -67,6 +68,14 @@ for way, options, name in itertools.product(
     outcome = run(way.format(options.format(name)))
     assert outcome.returncode == 2 and "is one of the inputs" in outcome.stderr, outcome
     assert files() == before, outcome
+
+# Nor does the costing sheet when the quote's file is new, even if it names the list as /dev/stdin.
+for name in ["list.csv", "/dev/stdin"]:
+    set_up(price_list("", 1))
+    before = files()
+    outcome = run(f'"$PROGRAM" buyer.json -o new.csv --costing {name} < list.csv')
+    assert outcome.returncode == 2 and "--costing is one of the inputs" in outcome.stderr, outcome
+    assert outcome.stdout == "" and files() == before, outcome
 
 # Other outputs are saved.
 for way in WAYS:

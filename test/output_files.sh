@@ -1,5 +1,6 @@
 #!/bin/sh
-# Tests the built program, $PROGRAM, with real files and redirections.
+# Sends the built program's quote and costing sheet to real files, links, pipes and streams.
+# list_file.py checks that neither takes the place of the list.
 set -eu
 
 echo '{"currency": "USD", "currency_in_yuan": 8, "margin_percent": 50,
@@ -19,22 +20,7 @@ echo "an old quote" > saved
 "$PROGRAM" buyer.json -o saved < list.csv
 printf '\357\273\277' | cat - expected | cmp - saved
 
-# The list isn't overwritten, even when it comes in as standard input.
-code=0
-"$PROGRAM" buyer.json -o list.csv < list.csv 2> err || code=$?
-test "$code" = 2
-grep -q 'is one of the inputs' err
-cmp original.csv list.csv
-
-# Nor is it when its title has been read already.
-echo 'Price list' | cat - list.csv > titled.csv
-code=0
-{ read -r title; "$PROGRAM" buyer.json -o titled.csv 2> err; } < titled.csv || code=$?
-test "$code" = 2
-grep -q 'is one of the inputs' err
-echo 'Price list' | cat - list.csv | cmp - titled.csv
-
-# The costing sheet never takes the place of an input or the quote, and never reaches a stream.
+# The costing sheet never takes the place of the quote, and never reaches a stream.
 refuses_costing() {
   code=0
   "$PROGRAM" buyer.json -o "$1" --costing "$2" < list.csv > printed 2> err || code=$?
@@ -52,7 +38,7 @@ ln -s . here
 ln -s /dev/stdout stream
 ln saved twin
 mkfifo pipe
-for name in "$PWD/new.csv" link link-to-link here/new.csv list.csv /dev/stdin stream pipe; do
+for name in "$PWD/new.csv" link link-to-link here/new.csv stream pipe; do
   refuses_costing new.csv "$name"
 done
 refuses_costing link new.csv
