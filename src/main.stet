@@ -5,7 +5,6 @@ import cli
 import file_changes
 import file_details
 import io
-import system
 import ./buyers { Buyer }
 import ./costing_sheet
 import ./list_file { Changed, ListFile }
@@ -15,6 +14,7 @@ import ./products { Refusal }
 import ./promises
 import ./rules
 import ./sheet { Offer, Sheet }
+import ./tell
 
 // Apart from --help, the quote is all that goes to standard output, where a buyer may see it.
 claim never uses Stdout except [io.save_or_print, cli.read, cli.report]
@@ -52,32 +52,28 @@ fn offer_for(listing: Listing, buyer: Buyer) -> Priced {
   claim if succeeds {
     is_above = buyer.promised_prices.get(listing.sku()) is some(promised)
       and any tier in result.offer.tiers { tier.price > promised }
-    tell_above_promise.calls.size == if is_above { 1 } else { 0 }
+    tell.above_promise.calls.size == if is_above { 1 } else { 0 }
   }
 
   // There's one warning if it's quoted in a carton that's below 3 cm all round, and otherwise none.
   claim if succeeds {
     carton = result.product.carton
     is_tiny = carton.length_cm < 3 and carton.width_cm < 3 and carton.height_cm < 3
-    tell_tiny_carton.calls.size == if is_tiny { 1 } else { 0 }
+    tell.tiny_carton.calls.size == if is_tiny { 1 } else { 0 }
   }
 
-  claim if fails { tell_tiny_carton never called }
+  claim if fails { tell.tiny_carton never called }
 
   first = listing.rows[0]
   product = products.parse(listing, buyer.cartons.get(listing.sku()), buyer.terms.route.vat)
   var tiers = pricing.quote(product, buyer.terms)
     else fail Refusal { line: first.line, reason: "its price would be above 100 trillion" }
-  if product.carton.seems_in_metres() { tell_tiny_carton(listing) }
-  if product.first_rise() is some(quantity) {
-    tell(
-      "line {first.line}: warning: the cost of \"{listing.sku()}\" rises at {quantity} units, which may raise the price of smaller orders too"
-    )
-  }
+  if product.carton.seems_in_metres() { tell.tiny_carton(listing) }
+  if product.first_rise() is some(quantity) { tell.rising_cost(listing, quantity) }
 
   if buyer.promised_prices.get(listing.sku()) is some(promised) {
     tiers = promises.apply(promised, tiers, product, buyer.terms)
-    if tiers[0].price > promised { tell_above_promise(listing) }
+    if tiers[0].price > promised { tell.above_promise(listing) }
   }
 
   proof rules.quote_never_loses(tiers, listing, product, buyer.terms)
@@ -124,7 +120,7 @@ fn write_quote(
   // Each product, to the end of the list, is printed or else named and counted.
   claim if succeeds {
     after next_listing returned some(listing) {
-      offer_for(listing, _) returned _ or tell_left_out(listing, _) called
+      offer_for(listing, _) returned _ or tell.left_out(listing, _) called
     }
   }
 
@@ -145,7 +141,7 @@ fn write_quote(
   }
 
   claim if succeeds {
-    last next_listing returned none and result == tell_left_out.calls.size
+    last next_listing returned none and result == tell.left_out.calls.size
   }
 
   page = Sheet.new(buyer.currency, buyer.terms.bands)
@@ -154,10 +150,8 @@ fn write_quote(
   if has_costing { record(costing_sheet.header, add_costing) }
   while next_listing(edit input, edit reader) is some(listing) {
     priced = offer_for(listing, buyer) catch refusal {
-      tell_left_out(listing, refusal)
-      if buyer.promised_prices.has(listing.sku()) {
-        tell_unused_promise(listing.sku(), "can't be quoted")
-      }
+      tell.left_out(listing, refusal)
+      if buyer.promised_prices.has(listing.sku()) { tell.promise_left_out(listing.sku()) }
 
       left_out += 1
       continue
@@ -171,13 +165,11 @@ fn write_quote(
 
   // If a SKU is misspelled in the buyer's file, its product was quoted in the factory's carton.
   for sku, _ in buyer.cartons {
-    if not reader.has_seen(sku) {
-      tell("warning: the buyer has a carton for \"{sku}\", which isn't in the list")
-    }
+    if not reader.has_seen(sku) { tell.unused_carton(sku) }
   }
 
   for sku, _ in buyer.promised_prices {
-    if not reader.has_seen(sku) { tell_unused_promise(sku, "isn't in the list") }
+    if not reader.has_seen(sku) { tell.unused_promise(sku) }
   }
 
   left_out
@@ -188,38 +180,6 @@ fn print(text: Text, add: fn([u8]) fails io.Error) { add(text) }
 
 // The same goes for the costing sheet.
 fn record(text: Text, add_costing: fn([u8]) fails io.Error) { add_costing(text) }
-
-fn tell_left_out(listing: Listing, refusal: Refusal) {
-  tell("line {refusal.line}: {refusal.reason}, so \"{listing.sku()}\" is left out")
-}
-
-fn tell_above_promise(listing: Listing) {
-  tell(
-    "line {listing.rows[0].line}: warning: \"{listing.sku()}\" has a tier above its promised price, since no customary price that low keeps the minimum margin"
-  )
-}
-
-fn tell_tiny_carton(listing: Listing) {
-  tell(
-    "line {listing.rows[0].line}: warning: the carton that \"{listing.sku()}\" ships in is under 3 cm on every side. If its sizes are in metres, its price may be too low"
-  )
-}
-
-fn tell_unused_promise(sku: Str, reason: Str) {
-  tell("warning: the buyer has a promised price for \"{sku}\", which {reason}")
-}
-
-fn tell_doubtful(line: Int) {
-  tell(
-    "line {line}: warning: a cell in this row has a line break and a comma. Check that it doesn't hold other rows before you send the quote"
-  )
-}
-
-fn tell_ignored_rebate(position: Int) {
-  tell(
-    "warning: column {position + 1} is ignored, though its heading mentions a rebate. If it holds the rebate, call it rebate_percent"
-  )
-}
 
 fn next_listing(edit input: ListFile, edit reader: price_list.Reader) -> Listing? {
   // No line is skipped, and no product that the reader finishes is dropped.
@@ -234,7 +194,7 @@ fn next_listing(edit input: ListFile, edit reader: price_list.Reader) -> Listing
   // Each row that the reader marks gets its warning.
   claim if succeeds {
     after price_list.Reader.add_line(state, _) returned _ {
-      if state.doubtful_line is some(start) { tell_doubtful(start) called }
+      if state.doubtful_line is some(start) { tell.doubtful_row(start) called }
     }
   }
 
@@ -253,18 +213,16 @@ fn next_listing(edit input: ListFile, edit reader: price_list.Reader) -> Listing
     invariant every price_list.Reader.add_line returned earlier { earlier is none }
 
     finished = reader.add_line(line)
-    if reader.take_doubtful_line() is some(start) { tell_doubtful(start) }
-    if reader.take_ignored_rebate() is some(position) { tell_ignored_rebate(position) }
+    if reader.take_doubtful_line() is some(start) { tell.doubtful_row(start) }
+    if reader.take_ignored_rebate() is some(position) { tell.ignored_rebate(position) }
     if finished is some(listing) { return listing }
   }
 
   reader.finish()
 }
 
-fn tell(message: Str) { Log.line("export-quote: {system.unquoted_line(message)}") }
-
 fn give_up(message: Str) -> u8 {
-  tell(message)
+  tell.failure(message)
   no_usable_quote
 }
 
@@ -341,10 +299,7 @@ fn save_both(edit input: ListFile, buyer: Buyer, out: cli.File, costing: cli.Fil
       fail SameFile {}
     }
   }) catch io.Error(e) {
-    if are_written {
-      tell("the quote and the costing sheet may not match, so save them again")
-    }
-
+    if are_written { tell.files_may_differ() }
     fail e
   }
 
@@ -392,9 +347,7 @@ fn run(options: Options) -> u8 {
 
   settings = io.read(options.buyer.path())
   buyer = buyers.parse(settings) catch e { return give_up("{options.buyer.text()}: {e}") }
-  for setting in buyer.tiny_margins {
-    tell("warning: {setting} is less than one percent. For 15%, write 15 and not 0.15")
-  }
+  for setting in buyer.tiny_margins { tell.tiny_margin(setting) }
 
   var input = ListFile.open(options.price_list?.path(), redirected)
   left_out = deliver(edit input, buyer, options) catch e {
@@ -412,7 +365,7 @@ fn run(options: Options) -> u8 {
   }
 
   if left_out == 0 { return 0 }
-  tell("the quote lacks {left_out.with_noun("product", "products")}")
+  tell.total_left_out(left_out)
   products_left_out
 }
 

@@ -60,6 +60,8 @@ spec fn are_remarks(rows: [Row]) -> Bool {
 
 pub fn Listing.sku(self) -> Str { @rows[0].cell(:sku) }
 
+pub fn Listing.line(self) -> Int { @rows[0].line }
+
 // A fault after which we can't tell which rows belong to which product, so reading has to stop.
 pub data Unreadable { line: Int, reason: Text }
 
@@ -222,7 +224,7 @@ fn Reader.add_row(edit self, take row: Row) -> Listing? {
     // Searching from the end passes over each row at most once, however long the product is.
     if sku.is_empty() and listing.rows.find_last_where(above => not above.is_remark()) is none {
       fail Unreadable {
-        line: listing.rows[0].line,
+        line: listing.line(),
         reason: "this looks like a remark, so we can't tell whose row is below it. Remove the remark, or give the row below its SKU",
       }
     }
