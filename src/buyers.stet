@@ -10,15 +10,17 @@ pub type Currency = Text
     "must be three capital letters, such as USD"
 
 // Both maps are by SKU. `cartons` has the products that this buyer doesn't take in the factory's
-// carton, and `promised_prices` has the most that we said a unit would cost. `tiny_margins` names
-// the settings that seem to give a margin as a fraction, such as 0.2 for 20%.
+// carton, and `promised_prices` has the most that we said a unit would cost.
 pub data Buyer {
   currency: Currency,
   terms: Terms,
   cartons: Map<Text, Carton>,
   promised_prices: Map<Text, Price> = Map(),
-  tiny_margins: List<Text> = [],
 }
+
+// What came of reading a file: the buyer, and anything to warn of. `tiny_margins` names the
+// settings that seem to give a margin as a fraction, such as 0.2 for 20%.
+pub data Outcome { buyer: Buyer, tiny_margins: List<Text> }
 
 // The rates and the margin have no default, so that a forgotten line can't lower every price.
 data BuyerFile {
@@ -95,9 +97,9 @@ spec fn has_entries<T: Equal>(by_sku: Map<Text, T>, written: Map<Text, T>) -> Bo
   }
 }
 
-pub fn parse(source: [u8]) -> Buyer {
+pub fn parse(source: [u8]) -> Outcome {
   claim if succeeds {
-    json.decode_strict<BuyerFile>(source) returns file and has_settings(result, file)
+    json.decode_strict<BuyerFile>(source) returns file and has_settings(result.buyer, file)
   }
 
   file = json.decode_strict<BuyerFile>(source)
@@ -120,13 +122,14 @@ pub fn parse(source: [u8]) -> Buyer {
     extra_tiers,
   }
 
-  Buyer {
+  buyer = Buyer {
     currency: file.currency,
     terms,
     cartons: trim_skus("cartons", file.cartons),
     promised_prices: trim_skus("promised_prices", read_promises(file.promised_prices)),
-    tiny_margins: tiny_margins(file),
   }
+
+  Outcome { buyer, tiny_margins: tiny_margins(file) }
 }
 
 fn tiny_margins(file: BuyerFile) -> List<Text> {

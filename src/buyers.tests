@@ -3,8 +3,10 @@ const required = `
   "freight_per_kg": 0.4, "freight_per_cbm": 150
   `
 
+fn buyer_with(members: Str) -> Buyer { parse("\{{members}}").buyer }
+
 fn refusal(members: Str) -> Text {
-  _ = parse("\{{members}}") catch e { return "{e}" }
+  _ = buyer_with(members) catch e { return "{e}" }
   "accepted"
 }
 
@@ -19,7 +21,8 @@ test "by default, prices go up to the cent and keep the whole margin" {
   }
 
   terms = Terms { route, margin: 20, min_margin: 20, bands: [Band { step: 0.01 }] }
-  expect parse("\{{required}}") == Buyer { currency: "USD", terms, cartons: Map() }
+  buyer = Buyer { currency: "USD", terms, cartons: Map() }
+  expect parse("\{{required}}") == Outcome { buyer, tiny_margins: [] }
 }
 
 test "a buyer may have a lower minimum, endings and cartons" {
@@ -28,7 +31,7 @@ test "a buyer may have a lower minimum, endings and cartons" {
     "rounding": [{"step": 0.01}, {"from": 5, "step": 1, "endings": [0.99]}],
     "cartons": {"A": {"units": 6, "kg": 1.5, "length_cm": 30, "width_cm": 20, "height_cm": 10}}
     `
-  buyer = parse("\{{required}, {more}}")
+  buyer = buyer_with("{required}, {more}")
   expect buyer.terms.margin == 20 and buyer.terms.min_margin == 17.5
   expect buyer.terms.bands == [Band { step: 0.01 }, Band { from: 5, step: 1, endings: [0.99] }]
   expect buyer.cartons.get("A")
@@ -38,7 +41,7 @@ test "a buyer may have a lower minimum, endings and cartons" {
 test "the spaces around a carton's SKU don't count, so they can't tell two cartons apart" {
   box = `{"units": 6, "kg": 1, "length_cm": 1, "width_cm": 1, "height_cm": 1}`
   spaced = each(" A", "A ", "\u{a0}A\u{3000}")
-  expect parse("\{{required}, \"cartons\": \{\"{spaced}\": {box}}}").cartons.keys() == ["A"]
+  expect buyer_with("{required}, \"cartons\": \{\"{spaced}\": {box}}").cartons.keys() == ["A"]
   expect refusal("{required}, \"cartons\": \{\"A\": {box}, \"{spaced}\": {box}}")
     == `"cartons": has "A" twice`
 }
@@ -62,7 +65,7 @@ test "a missing, misspelled or impossible setting is refused" {
 }
 
 test "what each order pays may be nothing, but not less" {
-  route = parse("\{{required}, \"min_freight\": 140, \"shipment_cny\": 900.5}").terms.route
+  route = buyer_with("{required}, \"min_freight\": 140, \"shipment_cny\": 900.5").terms.route
   expect route.min_freight == 140 and route.shipment_cny == 900.5
   name = each("min_freight", "shipment_cny")
   expect refusal("{required}, \"{name}\": 0") == "accepted"
@@ -70,14 +73,14 @@ test "what each order pays may be nothing, but not less" {
 }
 
 test "VAT may be from 0 to just under 100" {
-  expect parse("\{{required}, \"vat_percent\": 0}").terms.route.vat == 0
-  expect parse("\{{required}, \"vat_percent\": 99.9}").terms.route.vat == 99.9
+  expect buyer_with("{required}, \"vat_percent\": 0").terms.route.vat == 0
+  expect buyer_with("{required}, \"vat_percent\": 99.9").terms.route.vat == 99.9
   expect refusal("{required}, \"vat_percent\": {each(-1, 100)}")
     == `"vat_percent": must be at least 0 and less than 100`
 }
 
 test "extra tiers are whole numbers of cartons, in any order" {
-  expect parse("\{{required}, \"extra_tiers\": [50, 1, 20, 50]}").terms.extra_tiers == [1, 20, 50]
+  expect buyer_with("{required}, \"extra_tiers\": [50, 1, 20, 50]").terms.extra_tiers == [1, 20, 50]
   expect refusal("{required}, \"extra_tiers\": []") == "accepted"
   expect refusal("{required}, \"extra_tiers\": [5, {each(0, -1)}]")
     == `"extra_tiers[1]": must be at least 1`
@@ -111,7 +114,7 @@ test "a promised price is kept exactly, under its SKU without the spaces" {
     ("100000000000000", 100_000_000_000_000),
     ("1E+14", 100_000_000_000_000),
   )
-  buyer = parse("\{{with_promises("\{\"\u{3000}A \": {written}, \"a\": 5}")}}")
+  buyer = buyer_with(with_promises("\{\"\u{3000}A \": {written}, \"a\": 5}"))
   expect buyer.promised_prices == Map.of_pairs([("A", price), ("a", 5)])
 }
 

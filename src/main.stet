@@ -188,13 +188,15 @@ fn next_listing(edit input: ListFile, edit reader: price_list.Reader) -> Listing
   }
 
   claim if succeeds {
-    every price_list.Reader.add_line returned finished { finished is none or finished == result }
+    every price_list.Reader.add_line returned outcome {
+      outcome.finished is none or outcome.finished == result
+    }
   }
 
   // Each row that the reader marks gets its warning.
   claim if succeeds {
-    after price_list.Reader.add_line(state, _) returned _ {
-      if state.doubtful_line is some(start) { tell.doubtful_row(start) called }
+    after price_list.Reader.add_line returned outcome {
+      if outcome.doubtful_line is some(start) { tell.doubtful_row(start) called }
     }
   }
 
@@ -205,17 +207,19 @@ fn next_listing(edit input: ListFile, edit reader: price_list.Reader) -> Listing
 
   claim before price_list.Reader.finish(_) { last io.Reader.read_line returned none }
   claim if succeeds {
-    (result is not none and last price_list.Reader.add_line returned result)
+    (result is not none
+        and last price_list.Reader.add_line returned outcome
+        and outcome.finished == result)
       or last price_list.Reader.finish returned result
   }
 
   while input.read_line() is some(line) {
-    invariant every price_list.Reader.add_line returned earlier { earlier is none }
+    invariant every price_list.Reader.add_line returned earlier { earlier.finished is none }
 
-    finished = reader.add_line(line)
-    if reader.take_doubtful_line() is some(start) { tell.doubtful_row(start) }
-    if reader.take_ignored_rebate() is some(position) { tell.ignored_rebate(position) }
-    if finished is some(listing) { return listing }
+    outcome = reader.add_line(line)
+    if outcome.doubtful_line is some(start) { tell.doubtful_row(start) }
+    if outcome.ignored_rebate is some(position) { tell.ignored_rebate(position) }
+    if outcome.finished is not none { return outcome.finished }
   }
 
   reader.finish()
@@ -325,7 +329,7 @@ const list_changed = "the price list changed while it was being read"
 
 fn run(options: Options) -> u8 {
   claim before write_quote(_, buyer, _) {
-    last buyers.parse returned parsed and identical(parsed, buyer)
+    last buyers.parse returned parsed and identical(parsed.buyer, buyer)
   }
 
   claim io.save_or_print.calls.size <= 1
@@ -346,11 +350,11 @@ fn run(options: Options) -> u8 {
   }
 
   settings = io.read(options.buyer.path())
-  buyer = buyers.parse(settings) catch e { return give_up("{options.buyer.text()}: {e}") }
-  for setting in buyer.tiny_margins { tell.tiny_margin(setting) }
+  parsed = buyers.parse(settings) catch e { return give_up("{options.buyer.text()}: {e}") }
+  for setting in parsed.tiny_margins { tell.tiny_margin(setting) }
 
   var input = ListFile.open(options.price_list?.path(), redirected)
-  left_out = deliver(edit input, buyer, options) catch e {
+  left_out = deliver(edit input, parsed.buyer, options) catch e {
     reason: Text = match e {
       Changed(_) => list_changed
 

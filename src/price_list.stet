@@ -73,8 +73,6 @@ pub type Reader {
   header: Header? = none,
   current: Listing? = none,
   first_lines: Map<Text, Int> = Map(),  // Where each SKU so far began.
-  pub readonly doubtful_line: Int? = none,
-  ignored_rebate: Int? = none,
 }
   claim if @current is some(listing) { @first_lines.has(listing.sku()) }
 
@@ -86,20 +84,12 @@ pub fn Reader.new() -> Reader {
 
 pub fn Reader.has_seen(self, sku: Str) -> Bool { @first_lines.has(sku) }
 
-// If the line that was just added ended a row with a cell that may hide other rows, this returns
-// where that row began.
-pub fn Reader.take_doubtful_line(edit self) -> Int? {
-  claim @header == old @header and @current == old @current and @first_lines == old @first_lines
-
-  @doubtful_line.take()
-}
-
-// If the line that was just added ended a header whose rebate column seems to be misspelled, this
-// returns that column's position.
-pub fn Reader.take_ignored_rebate(edit self) -> Int? {
-  claim @header == old @header and @current == old @current and @first_lines == old @first_lines
-
-  @ignored_rebate.take()
+// What came of adding a line: the product that it finished, and anything to warn of.
+pub data Outcome {
+  finished: Listing? = none,
+  doubtful_line: Int? = none,  // Where a row began, if it has a cell that may hide other rows.
+  // The position of a heading that may be a misspelled rebate_percent.
+  ignored_rebate: Int? = none,
 }
 
 // Says whether `row` was given to the right product, and no other row was lost. A product is only
@@ -137,12 +127,12 @@ spec fn has_doubtful_cell(cells: [Text]) -> Bool {
   any cell in cells { stray_quotes.may_hold_rows(cell) }
 }
 
-// Takes a line with its ending. If that begins a new product, it returns the one before.
-pub fn Reader.add_line(edit self, line: [u8]) -> Listing? {
+// Takes a line with its ending. A line that begins a new product finishes the one before.
+pub fn Reader.add_line(edit self, line: [u8]) -> Outcome {
   claim if succeeds {
-    (csv.LineReader.add_line returned :row and @has_taken_record(old self, result))
+    (csv.LineReader.add_line returned :row and @has_taken_record(old self, result.finished))
       or (csv.LineReader.add_line returned :need_input
-        and result is none
+        and result.finished is none
         and @current == old @current)
   }
 
@@ -150,9 +140,9 @@ pub fn Reader.add_line(edit self, line: [u8]) -> Listing? {
   // is.
   claim if succeeds {
     if csv.LineReader.add_line returned :row and has_doubtful_cell(@records.row) {
-      @doubtful_line == @records.line
+      result.doubtful_line == @records.line
     } else {
-      @doubtful_line == old @doubtful_line
+      result.doubtful_line is none
     }
   }
 
@@ -160,7 +150,7 @@ pub fn Reader.add_line(edit self, line: [u8]) -> Listing? {
   claim every sku, _ in old @first_lines { @first_lines.has(sku) }
 
   step = @records.add_line(line)
-  if @has_record(step) { @add_record() } else { none }
+  if @has_record(step) { @add_record() } else { Outcome {} }
 }
 
 // Returns the last product, once every line has been added.
@@ -187,25 +177,22 @@ fn Reader.has_record(self, step: csv.LineResult) -> Bool {
   fail Unreadable { line: @records.error_line(), reason }
 }
 
-fn Reader.add_record(edit self) -> Listing? {
+fn Reader.add_record(edit self) -> Outcome {
   line = @records.line
   header = @header else {
     names = read_header(@records.row, line)
-    if names.check_quotes(@records.row, line) { @doubtful_line = line }
-    if names.positions[Int(Column.rebate_percent)] is none {
-      @ignored_rebate = @records.row.find_where(heading => mentions_rebate(heading))
-    }
-
+    doubtful_line = names.check_quotes(@records.row, line)
+    ignored_rebate = names.find_ignored_rebate(@records.row)
     @header = names
-    return none
+    return Outcome { doubtful_line, ignored_rebate }
   }
 
   if has_our_headings(@records.row) { fail second_header(line) }
 
   row = header.read_row(@records.row, line)
   if row.is_header() { fail second_header(line) }
-  if header.check_quotes(@records.row, line) { @doubtful_line = line }
-  @add_row(row)
+  doubtful_line = header.check_quotes(@records.row, line)
+  Outcome { finished: @add_row(row), doubtful_line }
 }
 
 // The rows below another header may have other columns, or belong to the product above it.
@@ -284,6 +271,12 @@ fn read_header(cells: [Text], line: Int) -> Header {
   Header { width: cells.size, positions }
 }
 
+// If the list has no rebate_percent, this finds the first heading that mentions a rebate.
+fn Header.find_ignored_rebate(self, headings: [Text]) -> Int? {
+  if @positions[Int(Column.rebate_percent)] is not none { return none }
+  headings.find_where(heading => mentions_rebate(heading))
+}
+
 fn mentions_rebate(heading: Str) -> Bool {
   heading.lower_ascii().contains("rebate") or heading.contains("退税")
 }
@@ -298,12 +291,14 @@ fn has_our_headings(cells: [Text]) -> Bool {
   headings >= 3
 }
 
-// Fails if stray quotation marks have joined rows, and returns true if they only may have.
-fn Header.check_quotes(self, cells: [Text], line: Int) -> Bool {
-  claim if succeeds { result == has_doubtful_cell(cells) }
+// Fails if stray quotation marks have joined rows, and returns `line` if they only may have.
+fn Header.check_quotes(self, cells: [Text], line: Int) -> Int? {
+  claim if succeeds {
+    if has_doubtful_cell(cells) { result == line } else { result is none }
+  }
 
   // Most rows have no comma in any cell, and it's quicker to see that than to judge each one.
-  if not cells.any(cell => cell.has(',')) { return false }
+  if not cells.any(cell => cell.has(',')) { return none }
 
   var is_doubtful = false
   for position, cell in cells {
@@ -317,7 +312,7 @@ fn Header.check_quotes(self, cells: [Text], line: Int) -> Bool {
     }
   }
 
-  is_doubtful
+  if is_doubtful { line } else { none }
 }
 
 fn Header.read_row(self, cells: [Text], line: Int) -> Row {

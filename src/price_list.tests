@@ -3,7 +3,7 @@ const heading = "sku,name,moq,from_units,cost_cny\n"
 fn listings(text: [u8]) -> List<Listing> {
   var reader = Reader.new(), found = List<Listing>()
   for line in text.split('\n') {
-    if reader.add_line(concat([line, "\n"])) is some(listing) { found.push(listing) }
+    if reader.add_line(concat([line, "\n"])).finished is some(listing) { found.push(listing) }
   }
 
   if reader.finish() is some(listing) { found.push(listing) }
@@ -36,9 +36,9 @@ test "only a new SKU with neither a quantity nor a cost is taken for a remark" {
 
 test "a product is handed over as soon as the next begins" {
   var reader = Reader.new()
-  expect reader.add_line(heading) is none
-  expect reader.add_line("A,a,1,1,9\n") is none
-  expect reader.add_line("B,b,1,1,9\n") is some(listing) and listing.sku() == "A"
+  expect reader.add_line(heading).finished is none
+  expect reader.add_line("A,a,1,1,9\n").finished is none
+  expect reader.add_line("B,b,1,1,9\n").finished is some(listing) and listing.sku() == "A"
 }
 
 test "columns are found in any order and case, and the others are dropped" {

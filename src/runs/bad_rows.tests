@@ -129,7 +129,9 @@ test "a damaged file is quoted or reported, and never crashes the program" (
     outcome = run_command("buyer.json factory.csv")
     expect outcome.exit_code <= 2
     expect outcome.exit_code == 0 or not outcome.stderr.is_empty()
-    if is_list { check_run(damaged, buyers.parse(example_buyer), outcome) }
+    if is_list {
+      check_run(damaged, buyers.parse(example_buyer).buyer, outcome)
+    }
   })
 }
 

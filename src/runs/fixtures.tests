@@ -26,7 +26,7 @@ pub const example_quote = """
 // Runs a list for the example's buyer, and checks the outcome against a plain reading of it.
 pub fn run_checked(list: [u8]) -> CommandResult {
   outcome = run_command("buyer.json", input: list.replace(cell_break, "\n"))
-  check_run(list, buyers.parse(example_buyer), outcome)
+  check_run(list, buyers.parse(example_buyer).buyer, outcome)
   outcome
 }
 

@@ -162,6 +162,6 @@ test "in a badly filled list, each promise goes to its own product" (
   with_tool(() => {
     scenarios.write_file("buyer.json", terms)
     outcome = run_command("buyer.json", input: list.replace(cell_break, "\n"))
-    check_run(list, buyers.parse(terms), outcome)
+    check_run(list, buyers.parse(terms).buyer, outcome)
   })
 }
