@@ -29,21 +29,6 @@ fn Row.is_remark(self) -> Bool {
   not @cell(:sku).is_empty() and @cell(:from_units).is_empty() and @cell(:cost_cny).is_empty()
 }
 
-// A header in any language has different words over the quantity and the cost. A product's row has
-// numbers there, or the same word in both, such as 面议.
-fn Row.is_header(self) -> Bool {
-  quantity = word_in(@cell(:from_units)) else return false
-  word_in(@cell(:cost_cny)) is some(cost) and cost != quantity
-}
-
-// Returns the cell's text if that begins with a letter. A list that was joined on below another may
-// begin with a byte-order mark.
-fn word_in(cell: Str) -> Str? {
-  text = unicode.trim(cell.trim_prefix("\u{feff}"))
-  (first, _) = try text.bytes.decode_char(0)
-  if unicode.is_letter(first) { text } else { none }
-}
-
 // One product's rows, as they were written.
 pub type Listing { pub readonly rows: List<Row> } where rows.size > 0
   // Remarks alone never take a row that has no SKU, since that may belong to the product above.
@@ -118,7 +103,7 @@ spec fn Reader.has_taken_record(self, before: Reader, finished: Listing?) -> Boo
       and header.is_read_from(cells)
     some(header) => header.read_row(cells, @records.line) returns row
       and header.gives(row, cells)
-      and not row.is_header()
+      and not row.has_other_headings()
       and @has_added(before, row, finished)
   }
 }
@@ -150,7 +135,13 @@ pub fn Reader.add_line(edit self, line: [u8]) -> Outcome {
   claim every sku, _ in old @first_lines { @first_lines.has(sku) }
 
   step = @records.add_line(line)
-  if @has_record(step) { @add_record() } else { Outcome {} }
+  if not @has_record(step) { return Outcome {} }
+
+  header = @header else return @add_header()
+  row = header.read_unless_header(@records.row, @records.line)
+    else fail second_header(@records.line)
+  doubtful_line = header.check_quotes(@records.row, @records.line)
+  Outcome { finished: @add_row(row), doubtful_line }
 }
 
 // Returns the last product, once every line has been added.
@@ -177,27 +168,13 @@ fn Reader.has_record(self, step: csv.LineResult) -> Bool {
   fail Unreadable { line: @records.error_line(), reason }
 }
 
-fn Reader.add_record(edit self) -> Outcome {
-  line = @records.line
-  header = @header else {
-    names = read_header(@records.row, line)
-    doubtful_line = names.check_quotes(@records.row, line)
-    ignored_rebate = names.find_ignored_rebate(@records.row)
-    @header = names
-    return Outcome { doubtful_line, ignored_rebate }
-  }
-
-  if has_our_headings(@records.row) { fail second_header(line) }
-
-  row = header.read_row(@records.row, line)
-  if row.is_header() { fail second_header(line) }
-  doubtful_line = header.check_quotes(@records.row, line)
-  Outcome { finished: @add_row(row), doubtful_line }
-}
-
-// The rows below another header may have other columns, or belong to the product above it.
-fn second_header(line: Int) -> Unreadable {
-  Unreadable { line, reason: "this is a second header. Keep to one, or quote each list by itself" }
+// Takes the CSV record that has just ended for the list's header.
+fn Reader.add_header(edit self) -> Outcome {
+  header = read_header(@records.row, @records.line)
+  doubtful_line = header.check_quotes(@records.row, @records.line)
+  ignored_rebate = header.find_ignored_rebate(@records.row)
+  @header = header
+  Outcome { doubtful_line, ignored_rebate }
 }
 
 fn Reader.add_row(edit self, take row: Row) -> Listing? {
@@ -281,16 +258,6 @@ fn mentions_rebate(heading: Str) -> Bool {
   heading.lower_ascii().contains("rebate") or heading.contains("退税")
 }
 
-// A name or a note could be a word such as MOQ, but three cells in one row wouldn't be.
-fn has_our_headings(cells: [Text]) -> Bool {
-  headings = cells.count(cell => {
-    word = unicode.trim(cell)
-    Column.all.any(column => word.equals_no_case_ascii(column.name))
-  })
-
-  headings >= 3
-}
-
 // Fails if stray quotation marks have joined rows, and returns `line` if they only may have.
 fn Header.check_quotes(self, cells: [Text], line: Int) -> Int? {
   claim if succeeds {
@@ -334,4 +301,45 @@ fn Header.read_row(self, cells: [Text], line: Int) -> Row {
       ""
     }),
   }
+}
+
+// Returns none if the cells are a second header, in our words or in any others.
+fn Header.read_unless_header(self, cells: [Text], line: Int) -> Row? {
+  // This comes first, since a second header may have another number of cells. `read_row` would
+  // report that, and not the header.
+  if has_our_headings(cells) { return none }
+
+  // Other words can only be judged by the columns that they're in.
+  row = @read_row(cells, line)
+  if row.has_other_headings() { none } else { row }
+}
+
+// A name or a note could be a word such as MOQ, but three cells in one row wouldn't be.
+fn has_our_headings(cells: [Text]) -> Bool {
+  headings = cells.count(cell => {
+    word = unicode.trim(cell)
+    Column.all.any(column => word.equals_no_case_ascii(column.name))
+  })
+
+  headings >= 3
+}
+
+// A header in any language has different words over the quantity and the cost. A product's row has
+// numbers there, or the same word in both, such as 面议.
+fn Row.has_other_headings(self) -> Bool {
+  quantity = word_in(@cell(:from_units)) else return false
+  word_in(@cell(:cost_cny)) is some(cost) and cost != quantity
+}
+
+// Returns the cell's text if that begins with a letter. A list that was joined on below another may
+// begin with a byte-order mark.
+fn word_in(cell: Str) -> Str? {
+  text = unicode.trim(cell.trim_prefix("\u{feff}"))
+  (first, _) = try text.bytes.decode_char(0)
+  if unicode.is_letter(first) { text } else { none }
+}
+
+// The rows below another header may have other columns, or belong to the product above it.
+fn second_header(line: Int) -> Unreadable {
+  Unreadable { line, reason: "this is a second header. Keep to one, or quote each list by itself" }
 }

@@ -70,6 +70,11 @@ test "a second header is refused even if it lacks columns, but a row may hold a 
   expect outline(heading + "SKU,Name,1,1,9") == ["SKU [2]"]
 }
 
+test "a second header is reported as one even if it has another number of cells" {
+  second = each("sku,name,moq", "sku,name,moq,from_units,cost_cny,notes")
+  expect refusal(heading + "A,a,1,1,9\n{second}").starts_with("3: this is a second header")
+}
+
 test "a byte-order mark doesn't hide a second header's first word" {
   list = "from_units,cost_cny,sku,name,moq\n1,9,A,a,1\n\u{feff}单价,数量,型号,名称,起订量"
   expect refusal(list).starts_with("3: this is a second header")
