@@ -1,11 +1,28 @@
-// Reads the lines of the factory's list, and notices if its file changes meanwhile.
+// Knows which file the factory's list is in, reads its lines, and notices if it changes meanwhile.
 import io
+
+// Where the list is to come from. After `< file`, that file takes the place of standard input.
+pub type Source = named(Path) | standard_input(io.File?)
+
+pub fn Source.new(path: Path?) -> Source {
+  if path is some(named) { :named(named) } else { :standard_input(io.open_stdin()) }
+}
+
+// Says whether `path` leads to the list's file. It can't see a file that's behind a pipe.
+pub fn Source.is_at(self, path: Path) -> Bool {
+  match self {
+    :named(list) => io.is_same_file(path, list)
+    :standard_input(redirected) => stat(redirected) is some(list)
+      and io.stat(path) is some(existing)
+      and existing.is_same_file(list)
+  }
+}
 
 // Describes `file`, or standard input if that's none. Returns none for a pipe or a terminal.
 //
 // `io.open_stdin` gives no file if some of it has been read already, or if it's open for writing
 // too, but /dev/stdin still leads to it.
-pub fn stat(file: io.File?) -> io.Stat? {
+fn stat(file: io.File?) -> io.Stat? {
   found = if file is some(opened) { opened.stat() } else { try io.stat("/dev/stdin") }
   if found.kind is :file { found } else { none }
 }
@@ -17,9 +34,11 @@ pub type ListFile { file: io.File?, at_start: io.Stat?, lines: io.Reader }
 // The lines that were read may be from two different lists.
 pub type Changed {}
 
-// With no path, this reads standard input, for which `io.open_stdin` gave `redirected`.
-pub fn ListFile.open(path: Path?, take redirected: io.File?) -> ListFile {
-  file = if path is some(named) { io.open(named) } else { redirected }
+pub fn Source.open(take self) -> ListFile {
+  file: io.File? = match take self {
+    :named(path) => io.open(path)
+    :standard_input(redirected) => redirected
+  }
 
   // This comes first, since a reader stops at the size that its file had when it was made.
   at_start = stat(file)

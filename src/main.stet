@@ -3,10 +3,10 @@
 // Reads a factory's price list a product at a time, and prints a quote on the buyer's terms.
 import cli
 import file_changes
-import file_details
 import io
 import ./buyers { Buyer }
-import ./list_file { Changed, ListFile }
+import ./clashes { costing_is_quote, destination }
+import ./list_file { Changed, ListFile, Source }
 import ./price_list { Unreadable }
 import ./quoting { write_quote }
 import ./tell
@@ -37,52 +37,6 @@ fn give_up(message: Str) -> u8 {
   no_usable_quote
 }
 
-fn is_input(file: cli.File, options: Options, redirected: io.File?) -> Bool {
-  io.is_same_file(file.path(), options.buyer.path()) or match options.price_list {
-    some(list) => io.is_same_file(file.path(), list.path())
-    none => list_file.stat(redirected) is some(list)
-      and io.stat(file.path()) is some(existing)
-      and existing.is_same_file(list)
-  }
-}
-
-// Says whether there's no such file as `other` yet, but saving to `place` would create it.
-fn would_create(place: Path, other: Path) -> Bool {
-  not io.exists(other) and io.is_within(place, other) and io.is_within(other, place)
-}
-
-// The file that a save would replace or create, even through a link that leads to nothing yet.
-fn destination(file: cli.File) -> Path { file_details.resolve_link(file.path()) }
-
-const costing_is_quote = "--costing is the quote's file"
-
-// Says why the costing sheet mustn't be saved as `costing`, if it mustn't.
-fn costing_fault(
-  costing: cli.File,
-  out: cli.File,
-  options: Options,
-  redirected: io.File?,
-) -> Text? {
-  // A pipe or a device may lead to standard output, and couldn't be left as it was.
-  if io.stat(costing.path()) is some(existing) and existing.kind is not :file {
-    return "--costing isn't a regular file"
-  }
-
-  place = destination(costing)
-  if is_input(costing, options, redirected)
-      or would_create(place, options.buyer.path())
-      or (options.price_list is some(list) and would_create(place, list.path())) {
-    return "--costing is one of the inputs"
-  }
-
-  if io.is_same_file(costing.path(), out.path())
-      or (not io.exists(out.path()) and would_create(place, destination(out))) {
-    return costing_is_quote
-  }
-
-  none
-}
-
 // The two files' names turned out to be one file's.
 type SameFile {}
 
@@ -106,7 +60,7 @@ fn save_both(edit input: ListFile, buyer: Buyer, out: cli.File, costing: cli.Fil
 
     // On a disk that ignores case, two new names can't be seen to match until one of them exists.
     if io.is_same_file(costing.path(), out.path()) {
-      io.remove(destination(out))
+      io.remove(destination(out.path()))
       fail SameFile {}
     }
   }) catch io.Error(e) {
@@ -142,25 +96,17 @@ fn run(options: Options) -> u8 {
   claim io.save_or_print.calls.size <= 1
   claim if succeeds and result == 0 { write_quote returned 0 }
 
-  // After `< file`, this takes the place of standard input.
-  redirected = if options.price_list is none { io.open_stdin() } else { none }
+  list = Source.new(options.price_list?.path())
   if options.out is some(out) {
-    if options.costing is some(costing) {
-      fault = costing_fault(costing, out, options, redirected) catch e {
-        return give_up("can't tell whether --costing is one of the other files: {e}")
-      }
-
-      if fault is some(reason) { return give_up(reason) }
-    }
-
-    if is_input(out, options, redirected) { return give_up("--out is one of the inputs") }
+    clash = clashes.find(out.path(), options.costing?.path(), options.buyer.path(), list)
+    if clash is some(reason) { return give_up(reason) }
   }
 
   settings = io.read(options.buyer.path())
   parsed = buyers.parse(settings) catch e { return give_up("{options.buyer.text()}: {e}") }
   for setting in parsed.tiny_margins { tell.tiny_margin(setting) }
 
-  var input = ListFile.open(options.price_list?.path(), redirected)
+  var input = list.open()
   left_out = deliver(edit input, parsed.buyer, options) catch e {
     reason: Text = match e {
       Changed(_) => list_changed
