@@ -2,13 +2,13 @@
 //
 // Reads a factory's price list a product at a time, and prints a quote on the buyer's terms.
 import cli
-import file_changes
 import io
 import ./buyers { Buyer }
-import ./clashes { costing_is_quote, destination }
-import ./list_file { Changed, ListFile, Source }
+import ./clashes
+import ./list_file { Changed, Source }
 import ./price_list { Unreadable }
 import ./quoting { write_quote }
+import ./saving
 import ./tell
 
 // Apart from --help, the quote is all that goes to standard output, where a buyer may see it.
@@ -29,61 +29,9 @@ Options is cli.Cli {
 const products_left_out: u8 = 1
 const no_usable_quote: u8 = 2
 
-// Without this, Excel garbles any name that isn't in ASCII.
-const byte_order_mark = "\u{feff}"
-
 fn give_up(message: Str) -> u8 {
   tell.failure(message)
   no_usable_quote
-}
-
-// The two files' names turned out to be one file's.
-type SameFile {}
-
-SameFile is Shown {
-  fn text(self) -> Text { costing_is_quote }
-}
-
-// Returns how many products were left out. Neither file is replaced until both are written.
-fn save_both(edit input: ListFile, buyer: Buyer, out: cli.File, costing: cli.File) -> Int {
-  var left_out = 0, are_written = false
-  file_changes.save_by_writer(costing.path(), staff => {
-    io.save_or_print(out.path(), add => {
-      add(byte_order_mark)
-      staff.add(byte_order_mark)
-      left_out = write_quote(edit input, buyer, add, true, text => staff.add(text))
-
-      // If the disk is full, that has to show before the old quote is replaced.
-      staff.sync()
-      are_written = true
-    })
-
-    // On a disk that ignores case, two new names can't be seen to match until one of them exists.
-    if io.is_same_file(costing.path(), out.path()) {
-      io.remove(destination(out.path()))
-      fail SameFile {}
-    }
-  }) catch io.Error(e) {
-    if are_written { tell.files_may_differ() }
-    fail e
-  }
-
-  left_out
-}
-
-// Returns how many products were left out.
-fn deliver(edit input: ListFile, buyer: Buyer, options: Options) -> Int {
-  if options.out is some(out) and options.costing is some(costing) {
-    return save_both(edit input, buyer, out, costing)
-  }
-
-  var left_out = 0
-  io.save_or_print(options.out?.path(), add => {
-    if options.out is not none { add(byte_order_mark) }
-    left_out = write_quote(edit input, buyer, add, false, _ => {})
-  })
-
-  left_out
 }
 
 const list_changed = "the price list changed while it was being read"
@@ -97,9 +45,10 @@ fn run(options: Options) -> u8 {
   claim if succeeds and result == 0 { write_quote returned 0 }
 
   list = Source.new(options.price_list?.path())
-  if options.out is some(out) {
-    clash = clashes.find(out.path(), options.costing?.path(), options.buyer.path(), list)
-    if clash is some(reason) { return give_up(reason) }
+  out = options.out?.path()
+  costing = options.costing?.path()
+  if out is some(path) and clashes.find(path, costing, options.buyer.path(), list) is some(reason) {
+    return give_up(reason)
   }
 
   settings = io.read(options.buyer.path())
@@ -107,7 +56,7 @@ fn run(options: Options) -> u8 {
   for setting in parsed.tiny_margins { tell.tiny_margin(setting) }
 
   var input = list.open()
-  left_out = deliver(edit input, parsed.buyer, options) catch e {
+  left_out = saving.deliver(edit input, parsed.buyer, out, costing) catch e {
     reason: Text = match e {
       Changed(_) => list_changed
 
@@ -117,7 +66,7 @@ fn run(options: Options) -> u8 {
       else => fail e
     }
 
-    outcome = if options.out is none { "is unfinished, so don't send it" } else { "wasn't saved" }
+    outcome = if out is none { "is unfinished, so don't send it" } else { "wasn't saved" }
     return give_up("{reason}. The quote {outcome}")
   }
 

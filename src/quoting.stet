@@ -1,4 +1,5 @@
 // Goes through the list a product at a time, and writes each one's rows or says why it's left out.
+import file_changes { Writer }
 import io
 import ./buyers { Buyer }
 import ./costing_sheet
@@ -8,14 +9,13 @@ import ./price_list { Listing }
 import ./sheet { Sheet }
 import ./tell
 
-// Returns how many products were left out. `add` takes the quote, and `add_costing` the costing
-// sheet if there is one.
+// Returns how many products were left out. `add` takes the quote, and `costing` the costing sheet
+// if there is one.
 pub fn write_quote(
   edit input: ListFile,
   buyer: Buyer,
   add: fn([u8]) fails io.Error,
-  has_costing: Bool,
-  add_costing: fn([u8]) fails io.Error,
+  edit costing: Writer?,
 ) -> Int {
   // After the header, all that's printed is the offer for the product that was just read.
   claim before print(text, _) {
@@ -53,7 +53,7 @@ pub fn write_quote(
     after Sheet.rows returned text { print(text, _) returned _ }
   }
 
-  claim if succeeds and has_costing {
+  claim if succeeds and old costing is not none {
     after offer_for returned priced { costing_sheet.rows(_, priced.offer) called }
   }
 
@@ -68,7 +68,7 @@ pub fn write_quote(
   page = Sheet.new(buyer.currency, buyer.terms.bands)
   var reader = price_list.Reader.new(), left_out = 0
   print(sheet.header, add)
-  if has_costing { record(costing_sheet.header, add_costing) }
+  if edit costing is some(staff) { record(costing_sheet.header, edit staff) }
   while next_listing(edit input, edit reader) is some(listing) {
     priced = offer_for(listing, buyer) catch refusal {
       tell.left_out(listing, refusal)
@@ -79,8 +79,8 @@ pub fn write_quote(
     }
 
     print(page.rows(priced.offer), add)
-    if has_costing {
-      record(costing_sheet.rows(page, priced.offer, priced.product, buyer.terms.route), add_costing)
+    if edit costing is some(staff) {
+      record(costing_sheet.rows(page, priced.offer, priced.product, buyer.terms.route), edit staff)
     }
   }
 
@@ -99,8 +99,8 @@ pub fn write_quote(
 // A claim can't name the calls of `add` itself, so the quote has to be printed through this.
 fn print(text: Text, add: fn([u8]) fails io.Error) { add(text) }
 
-// The same goes for the costing sheet.
-fn record(text: Text, add_costing: fn([u8]) fails io.Error) { add_costing(text) }
+// This lets a claim tell the costing sheet's writes from those of any other Writer.
+fn record(text: Text, edit costing: Writer) { costing.add(text) }
 
 fn next_listing(edit input: ListFile, edit reader: price_list.Reader) -> Listing? {
   // No line is skipped, and no product that the reader finishes is dropped.
