@@ -1,7 +1,8 @@
 // Reads the JSON file that holds one buyer's terms.
 import json { Json, RawJson }
 import unicode
-import ./costing { Carton, Charge, Count, Margin, Percent, Positive, Price, Route }
+import ./numbers { Charge, Count, Margin, Percent, Positive, Price }
+import ./outlays { Carton, Route }
 import ./pricing { Terms }
 import ./rounding { Band, Bands }
 

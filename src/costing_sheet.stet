@@ -2,7 +2,7 @@
 import big { Integer }
 import csv
 import system
-import ./costing { Order, Route }
+import ./outlays { Order, Route }
 import ./earnings { Earnings }
 import ./pricing { Product, is_charged }
 import ./sheet { Offer, Sheet, reads_as }

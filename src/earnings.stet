@@ -1,8 +1,9 @@
 // Works out what an order earns at a quoted price. Each amount is rounded against us, so that our
 // staff never see more profit than there is.
 import big { Integer }
-import ./costing {
-  Order, Price, Route, cent, freight_charge, goods_cost, outlay, rebate_due, shipment_fee, takings,
+import ./numbers { Price }
+import ./outlays {
+  Order, Route, cent, freight_charge, goods_cost, outlay, rebate_due, shipment_fee, takings,
 }
 
 // The amounts are in hundredths of the buyer's currency, and `margin` in hundredths of a percent.

@@ -1,5 +1,6 @@
 // Turns one product's factory costs into the tiers that a buyer is quoted.
-import ./costing { Carton, Count, Margin, Order, Percent, Positive, Price, Route, keeps_margin }
+import ./numbers { Count, Margin, Percent, Positive, Price }
+import ./outlays { Carton, Order, Route, keeps_margin }
 import ./rounding { Bands, is_customary }
 import ./tiers { Tier, gets_cheaper }
 
@@ -118,7 +119,7 @@ pub fn quote(product: Product, terms: Terms) -> List<Tier>? {
     // That start's draft is one of those that merging kept this tier's price up to.
     prove tiers.applies_from(drafts, below, tier.cartons)
     has_same_cost(orders, below, product, cartons, at)
-    costing.margin_is_kept(
+    outlays.margin_is_kept(
       drafts[below].price.units,
       orders[below],
       tier.price.units,

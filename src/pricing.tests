@@ -1,4 +1,4 @@
-import ./costing { Figure, Money }
+import ./numbers { Figure, Money }
 import ./promises
 import ./rounding { Band }
 import ./samples { free_in_yuan, outline, product_with, usual_tiers }

@@ -1,5 +1,6 @@
 // Checks one product's rows, and reads their numbers.
-import ./costing { Carton, Count, Figure, Percent, Positive }
+import ./numbers { Count, Figure, Percent, Positive }
+import ./outlays { Carton }
 import ./price_list { Column, Listing, Row }
 import ./pricing { Break, Product }
 

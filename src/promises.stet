@@ -1,5 +1,6 @@
 // Lowers a product's tiers to a price that we promised the buyer, where the minimum margin allows.
-import ./costing { Count, Price, keeps_margin }
+import ./numbers { Count, Price }
+import ./outlays { keeps_margin }
 import ./pricing { Product, Terms, is_charged }
 import ./rounding { Bands, is_customary }
 import ./tiers { Tier, gets_cheaper, is_paid }

@@ -1,4 +1,5 @@
-import ./costing { Carton, Positive, Route }
+import ./numbers { Positive }
+import ./outlays { Carton, Route }
 import ./rounding { Band }
 import ./samples { free_in_yuan, outline, product_with, usual_tiers }
 
@@ -25,7 +26,7 @@ test "tiers above the promise come down to it, and merge" {
 }
 
 test "a promise that's already kept changes nothing" {
-  expect lowered(each(18, 18.0001, costing.max_price), falling)
+  expect lowered(each(18, 18.0001, numbers.max_price), falling)
     == ["1 at 18", "5 at 16", "10 at 12"]
 }
 

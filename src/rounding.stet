@@ -1,6 +1,6 @@
 // Rounds prices to the endings that a buyer is used to, such as 4.95 or 19.99.
 import json { Json }
-import ./costing { Money, Price }
+import ./numbers { Money, Price }
 
 pub type Step = Price where it > 0, "must be above 0"
 

@@ -1,7 +1,8 @@
 // Rules 1 to 4 of NOTES.md, said of the cells in the factory's list and not of what the code made
 // of them, and what a promise may do to a price, as in rule 9. Nothing here runs.
 import ./buyers { Buyer }
-import ./costing { Carton, Count, Order, Percent, keeps_margin }
+import ./numbers { Count, Percent }
+import ./outlays { Carton, Order, keeps_margin }
 import ./price_list { Column, Listing }
 import ./pricing { Break, Breaks, Product, Terms, is_charged }
 import ./products { agrees, has_break, has_count, lists_breaks, lists_rebate, ships_in }

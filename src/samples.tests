@@ -1,5 +1,6 @@
 // The routes, the carton and the helpers that the tests of several modules share.
-import ./costing { Carton, Count, Positive, Route }
+import ./numbers { Count, Positive }
+import ./outlays { Carton, Route }
 import ./pricing { Break, Product, Terms }
 import ./tiers { Tier }
 

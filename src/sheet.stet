@@ -1,7 +1,7 @@
 // Writes the CSV that the buyer gets. It's given no costs or margins, so it can't print them.
 import csv
 import system
-import ./costing { Count, Money, Price }
+import ./numbers { Count, Money, Price }
 import ./rounding { Bands }
 import ./tiers { Tier }
 

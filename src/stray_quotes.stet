@@ -1,7 +1,7 @@
 // Tells a cell of several lines from rows that two stray quotation marks have joined into a cell.
 // Both are valid CSV, and the joined row even has the right number of cells if the marks are in the
 // same column. So all that we can go by is what the cell holds.
-import ./costing { Figure }
+import ./numbers { Figure }
 
 // A doubtful cell can't be told from a real note or name, so it's accepted with a warning.
 pub type Verdict = one_cell | doubtful | joined_rows

@@ -1,5 +1,5 @@
 // Merges a product's tiers into a list in which each is cheaper than the one before.
-import ./costing { Count, Price }
+import ./numbers { Count, Price }
 
 // The unit price for an order of `cartons` cartons or more, up to the next tier.
 pub data Tier { cartons: Count, price: Price }

@@ -35,7 +35,7 @@ proof fn breaks_decide(price: Price, start: Count, last_loss: Int, product: Prod
       // This order has the same cost, and is one of those that were tried.
       tried = max(start, start_of(product.breaks[at], product))
       order = product.order(tried, product.breaks[at])
-      costing.margin_is_kept(
+      outlays.margin_is_kept(
         price.units, order, price.units, cartons, terms.route, terms.min_margin,
       )
     }

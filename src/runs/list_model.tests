@@ -6,7 +6,8 @@ import csv
 import unicode
 import server/scenarios { CommandResult }
 import ../buyers { Buyer }
-import ../costing { Carton, Count, Figure, Money, Percent, Positive }
+import ../numbers { Count, Figure, Money, Percent, Positive }
+import ../outlays { Carton }
 import ../pricing { Break, Product }
 import ../promises
 

@@ -1,5 +1,5 @@
 // Why a tier's price also pays for the orders above its start.
-part of costing
+part of outlays
 
 // A price that keeps the margin on an order keeps it on a larger one at the same cost, since that
 // has no more to pay for each unit. So does any higher price.
