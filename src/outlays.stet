@@ -1,5 +1,12 @@
 // Works out what an order costs us, and the lowest unit price that pays for that and a margin. The
 // sums are done in integers of any size, and the only rounding is the last one, which is upward.
+//
+// Two small units keep every amount whole:
+// - A grain is 10^-42 of the buyer's currency. A charge by volume needs that, since it multiplies
+//   four Figures of 9 places, and a cubic centimetre is 10^-6 of a cubic metre.
+// - A part is a grain divided by the exchange rate and by 100 + the VAT, each counted in
+//   billionths. For an amount in yuan the rate cancels out, so a billionth of a yuan is
+//   10^42 * (100 + the VAT) parts.
 import big { Integer }
 import json { Json }
 import ./numbers { Charge, Count, Figure, Margin, Money, Percent, Positive, Price, max_price }
@@ -36,8 +43,8 @@ pub data Route {
 // `rebate` is what we get back of that cost before VAT.
 pub data Order { cartons: Count, carton: Carton, cost: Positive, rebate: Percent }
 
-// An order's exact amounts. They're counted in parts, which are small enough to make each one
-// whole. `takings_per_step` is what each ten-thousandth on the unit price brings in.
+// An order's exact amounts, in parts. `takings_per_step` is what each ten-thousandth on the unit
+// price brings in.
 pub data Costs {
   goods: Integer,
   rebate: Integer,
@@ -47,17 +54,25 @@ pub data Costs {
   takings_per_step: Integer,
 }
 
-const figure_scale = 1_000_000_000
-const two_scales = figure_scale * figure_scale
-const cm3_per_cbm = 1_000_000
+// The definitions from here to `are_costs_of` are for the claims. They have their own scales, so
+// that a slip in one of the code's is caught.
+
+// How many grains make 1 in this decimal place of an amount.
+spec fn grains_at(place: Int) -> Int { Int(10).power(42 - place) }
+
+// 100%, in the billionths that a Percent counts.
+spec fn full_share() -> Int { 100 * 1_000_000_000 }
 
 // Says whether selling the order at `price` a unit, in ten-thousandths, leaves at least `margin`.
 pub spec fn keeps_margin(price: Int, order: Order, route: Route, margin: Margin) -> Bool {
-  all = 100_000_000_000
-  takings(price, order, route) * (all - margin.units) >= outlay(order, route) * all
+  leaves_margin(takings(price, order, route), outlay(order, route), margin)
 }
 
-// The amounts below are in parts, and one of the buyer's currency has 10^42 times this many.
+spec fn leaves_margin(sales: Int, paid: Int, margin: Margin) -> Bool {
+  sales * (full_share() - margin.units) >= paid * full_share()
+}
+
+// How many parts make a grain of the buyer's currency.
 spec fn fineness(route: Route) -> Int {
   claim result > 0
 
@@ -65,16 +80,13 @@ spec fn fineness(route: Route) -> Int {
 }
 
 // 100 + the VAT, in billionths.
-spec fn with_vat(route: Route) -> Int { 100_000_000_000 + route.vat.units }
+spec fn with_vat(route: Route) -> Int { full_share() + route.vat.units }
 
-pub spec fn cent(route: Route) -> Int {
-  e9 = 1_000_000_000
-  fineness(route) * e9 * e9 * e9 * e9 * 10_000
-}
+// This and the amounts below are in parts, unless they say otherwise.
+pub spec fn cent(route: Route) -> Int { grains_at(2) * fineness(route) }
 
 pub spec fn takings(price: Int, order: Order, route: Route) -> Int {
-  e9 = 1_000_000_000
-  price * order.cartons * order.carton.units * fineness(route) * e9 * e9 * e9 * e9 * 100
+  price * order.cartons * order.carton.units * grains_at(4) * fineness(route)
 }
 
 pub spec fn outlay(order: Order, route: Route) -> Int {
@@ -89,39 +101,35 @@ pub spec fn goods_cost(order: Order, route: Route) -> Int { invoiced(order) * wi
 
 pub spec fn rebate_due(order: Order) -> Int { invoiced(order) * order.rebate.units }
 
-// What the factory charges for the order, in 10^-51 yuan.
+// What the factory charges for the order, in parts but for the factor `with_vat`.
 spec fn invoiced(order: Order) -> Int {
   claim result > 0
 
-  e9 = 1_000_000_000
-  order.cartons * order.carton.units * order.cost.units * e9 * e9 * e9 * e9 * 1_000_000
+  order.cartons * order.carton.units * order.cost.units * grains_at(0)
 }
 
 pub spec fn freight_charge(order: Order, route: Route) -> Int {
   claim result >= 0
 
-  e9 = 1_000_000_000
   each_carton = max(charge_by_weight(order.carton, route), charge_by_volume(order.carton, route))
-  least = route.min_freight.units * e9 * e9 * e9 * 1_000_000
-  max(order.cartons * each_carton, least) * fineness(route)
+  max(order.cartons * each_carton, least_charge(route)) * fineness(route)
 }
 
 pub spec fn shipment_fee(route: Route) -> Int {
   claim result >= 0
 
-  e9 = 1_000_000_000
-  route.shipment_cny.units * e9 * e9 * e9 * e9 * 1_000_000 * with_vat(route)
+  route.shipment_cny.units * grains_at(0) * with_vat(route)
 }
 
-// In 10^-42 of the buyer's currency.
+// The forwarder's three charges are in grains.
+spec fn least_charge(route: Route) -> Int { route.min_freight.units * grains_at(9) }
+
 spec fn charge_by_weight(carton: Carton, route: Route) -> Int {
   claim result >= 0
 
-  e9 = 1_000_000_000
-  carton.kg.units * route.per_kg.units * e9 * e9 * 1_000_000
+  carton.kg.units * route.per_kg.units * grains_at(9 + 9)
 }
 
-// In 10^-42 of the buyer's currency.
 spec fn charge_by_volume(carton: Carton, route: Route) -> Int {
   carton.length_cm.units * carton.width_cm.units * carton.height_cm.units * route.per_cbm.units
 }
@@ -135,12 +143,21 @@ pub spec fn are_costs_of(costs: Costs, order: Order, route: Route) -> Bool {
     and costs.takings_per_step.value() == takings(1, order, route)
 }
 
+// The code's scales. A weight times a rate, both in billionths, has 18 places.
+const hundred_percent = Figure(100).units
+const grains_per_one = ten_to(42)
+const grains_per_cent = ten_to(42 - 2)
+const grains_per_step = ten_to(42 - 4)
+const grains_per_billionth = ten_to(42 - 9)
+const grains_per_18th_place = ten_to(42 - 18)
+
+fn ten_to(power: Size) -> Integer { Integer.from_int(10).pow(power) }
+
 // How many parts make a hundredth of the buyer's currency.
 pub fn Route.parts_per_cent(self) -> Integer {
   claim result.value() == cent(self)
 
-  scale = whole(@exchange_rate).mul_int(100 * figure_scale + @vat.units)
-  scale.mul_int(two_scales).mul_int(two_scales).mul_int(10_000)
+  grains_per_cent.mul_int(@exchange_rate.units).mul_int(hundred_percent + @vat.units)
 }
 
 pub fn Order.costs(self, route: Route) -> Costs {
@@ -153,24 +170,23 @@ pub fn Order.costs(self, route: Route) -> Costs {
   }
 
   units = Integer.from_int(@cartons).mul_int(@carton.units)
-  invoice = times_e42(units.mul_int(@cost.units))
-  gross = 100 * figure_scale + route.vat.units
-  scale = whole(route.exchange_rate).mul_int(gross)
+  invoice = units.mul_int(@cost.units).mul(grains_per_one)
+  gross = hundred_percent + route.vat.units
+  parts_per_grain = billionths(route.exchange_rate).mul_int(gross)
   by_carton = carton_freight(@carton, route).mul_int(@cartons)
-  least = whole(route.min_freight).mul_int(two_scales).mul_int(figure_scale * cm3_per_cbm)
+  least = grains_per_billionth.mul_int(route.min_freight.units)
   goods = invoice.mul_int(gross)
   rebate = invoice.mul_int(@rebate.units)
-  freight = larger(by_carton, least).mul(scale)
-  shipment = times_e42(whole(route.shipment_cny)).mul_int(gross)
+  freight = larger(by_carton, least).mul(parts_per_grain)
+  shipment = grains_per_one.mul_int(route.shipment_cny.units).mul_int(gross)
   total = goods.sub(rebate).add(freight).add(shipment)
-  takings_per_step = units.mul(scale).mul_int(two_scales).mul_int(two_scales).mul_int(100)
+  takings_per_step = units.mul(parts_per_grain).mul(grains_per_step)
   Costs { goods, rebate, freight, shipment, total, takings_per_step }
 }
 
 // This is `keeps_margin`, once the order's amounts have been worked out.
 pub spec fn Costs.are_covered(self, price: Int, margin: Margin) -> Bool {
-  all = 100_000_000_000
-  price * @takings_per_step.value() * (all - margin.units) >= @total.value() * all
+  leaves_margin(price * @takings_per_step.value(), @total.value(), margin)
 }
 
 // Says whether selling at `price` a unit leaves at least `margin`.
@@ -178,7 +194,7 @@ pub fn Costs.allows(self, price: Price, margin: Margin) -> Bool {
   claim result == @are_covered(price.units, margin)
 
   income = @takings_per_step.mul_int(price.units).mul_int((100 - margin).units)
-  income.compare(@total.mul_int(100 * figure_scale)) >= 0
+  income.compare(@total.mul_int(hundred_percent)) >= 0
 }
 
 // Returns the lowest unit price that leaves `margin`, or none if that's too large for a Price.
@@ -196,10 +212,7 @@ pub fn Costs.lowest_price(self, margin: Margin) -> Price? {
 
   claim if result is none { not @are_covered(max_price.units, margin) }
 
-  price_to_cover(
-    @total.mul_int(100 * figure_scale),
-    @takings_per_step.mul_int((100 - margin).units),
-  )
+  price_to_cover(@total.mul_int(hundred_percent), @takings_per_step.mul_int((100 - margin).units))
 }
 
 // Returns the lowest price that brings in `needed`, if each ten-thousandth brings in `income`.
@@ -215,22 +228,18 @@ fn price_to_cover(needed: Integer, income: Integer) -> Price? {
   Price.of(Money.units(try units.to_int()))
 }
 
-// The charge by weight or by volume, whichever is more, in 10^-42 of the buyer's currency.
+// The charge by weight or by volume, whichever is more, in grains.
 fn carton_freight(carton: Carton, route: Route) -> Integer {
   claim result.value() == max(charge_by_weight(carton, route), charge_by_volume(carton, route))
 
-  weight = whole(carton.kg).mul_int(two_scales).mul_int(cm3_per_cbm)
-  volume = whole(carton.length_cm).mul_int(carton.width_cm.units).mul_int(carton.height_cm.units)
-  larger(weight.mul_int(route.per_kg.units), volume.mul_int(route.per_cbm.units))
+  by_weight = grains_per_18th_place.mul_int(carton.kg.units).mul_int(route.per_kg.units)
+  base = billionths(carton.length_cm).mul_int(carton.width_cm.units)
+  by_volume = base.mul_int(carton.height_cm.units).mul_int(route.per_cbm.units)
+  larger(by_weight, by_volume)
 }
 
 fn larger(take one: Integer, take other: Integer) -> Integer {
   if one.compare(other) >= 0 { one } else { other }
 }
 
-fn times_e42(number: Integer) -> Integer {
-  number.mul_int(two_scales).mul_int(two_scales).mul_int(1_000_000)
-}
-
-// The figure in billionths.
-fn whole(figure: Figure) -> Integer { Integer.from_int(figure.units) }
+fn billionths(figure: Figure) -> Integer { Integer.from_int(figure.units) }

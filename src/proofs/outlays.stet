@@ -17,7 +17,7 @@ pub proof fn margin_is_kept(
   more = Order { ..order, cartons }
   outlay_is_spread(order, cartons, route)
   prove takings(price, more, route) <= takings(higher, more, route)
-  share = 100_000_000_000 - margin.units
+  share = full_share() - margin.units
   stays_covered(
     takings(price, order, route),
     outlay(order, route),
@@ -39,8 +39,7 @@ proof fn outlay_is_spread(order: Order, cartons: Count, route: Route) {
   // Like the goods, the rebate is in proportion to the cartons.
   prove rebate_due(more) * order.cartons == rebate_due(order) * cartons
   each_carton = max(charge_by_weight(order.carton, route), charge_by_volume(order.carton, route))
-  least = route.min_freight.units * 1_000_000_000 * 1_000_000_000 * 1_000_000_000 * 1_000_000
-  minimum_is_spread(each_carton, least, order.cartons, cartons, fineness(route))
+  minimum_is_spread(each_carton, least_charge(route), order.cartons, cartons, fineness(route))
 }
 
 proof fn minimum_is_spread(each_carton: Int, least: Int, few: Int, many: Int, scale: Int) {
@@ -58,8 +57,8 @@ proof fn stays_covered(
   share: Int,
 ) {
   require 0 < few <= many, more_sales * few == sales * many, more_paid * few <= paid * many
-  require sales * share >= paid * 100_000_000_000
-  claim more_sales * share >= more_paid * 100_000_000_000
+  require sales * share >= paid * full_share()
+  claim more_sales * share >= more_paid * full_share()
 
-  mul_monotonic(paid * 100_000_000_000, sales * share, many)
+  mul_monotonic(paid * full_share(), sales * share, many)
 }
