@@ -80,18 +80,18 @@ spec fn has_settings(buyer: Buyer, file: BuyerFile) -> Bool {
 spec fn has_promises(by_sku: Map<Text, Price>, written: Map<Text, RawJson>) -> Bool {
   (every sku, value in written {
     by_sku.get(unicode.trim(sku)) is some(price) and price > 0 and promise_in(value) == price
-  })
-    and every sku: Text {
-      if by_sku.has(sku) {
-        any spelling, _ in written { unicode.trim(spelling) == sku }
-      }
-    }
+  }) and has_no_other_sku(by_sku, written)
 }
 
 // Says whether each entry that's `written`, and no other, is under its SKU as the list's reader
 // would give it.
 spec fn has_entries<T: Equal>(by_sku: Map<Text, T>, written: Map<Text, T>) -> Bool {
-  (every sku, entry in written { by_sku.get(unicode.trim(sku)) == entry }) and every sku: Text {
+  (every sku, entry in written { by_sku.get(unicode.trim(sku)) == entry })
+    and has_no_other_sku(by_sku, written)
+}
+
+spec fn has_no_other_sku<T, W>(by_sku: Map<Text, T>, written: Map<Text, W>) -> Bool {
+  every sku: Text {
     if by_sku.has(sku) {
       any spelling, _ in written { unicode.trim(spelling) == sku }
     }

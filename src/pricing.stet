@@ -57,6 +57,32 @@ pub spec fn is_charged(breaks: Breaks, at: Int, units: Int) -> Bool {
     and (at + 1 == breaks.size or units < breaks[at + 1].quantity)
 }
 
+// Rule 1 of NOTES.md. Says whether `price` leaves the minimum margin on every order of whole
+// cartons from `start` up.
+pub spec fn pays_from(price: Price, start: Count, product: Product, terms: Terms) -> Bool {
+  every cartons: Count {
+    if cartons >= start { pays_at(price, cartons, product, terms) }
+  }
+}
+
+// The same, for an order of just this many cartons.
+pub spec fn pays_at(price: Price, cartons: Count, product: Product, terms: Terms) -> Bool {
+  every at in 0..product.breaks.size { pays_if_charged(price, cartons, at, product, terms) }
+}
+
+// The same, if `breaks[at]` is what the factory charges for that order.
+pub spec fn pays_if_charged(
+  price: Price,
+  cartons: Count,
+  at: Int,
+  product: Product,
+  terms: Terms,
+) -> Bool {
+  if not is_charged(product.breaks, at, cartons * product.carton.units) { return true }
+  order = product.order(cartons, product.breaks[at])
+  keeps_margin(price.units, order, terms.route, terms.min_margin)
+}
+
 // The smallest order that the factory accepts and gives a cost for, in units.
 spec fn smallest_order(product: Product) -> Int {
   max(product.min_order, product.breaks[0].quantity)
@@ -64,20 +90,8 @@ spec fn smallest_order(product: Product) -> Int {
 
 // Returns none if a price would be too large to write.
 pub fn quote(product: Product, terms: Terms) -> List<Tier>? {
-  // No order of whole cartons, from a tier's start up, loses the minimum margin at that tier's
-  // price.
   claim if result is some(quoted) {
-    every tier in quoted {
-      every cartons: Count {
-        every at in 0..product.breaks.size {
-          if cartons >= tier.cartons
-              and is_charged(product.breaks, at, cartons * product.carton.units) {
-            order = product.order(cartons, product.breaks[at])
-            keeps_margin(tier.price.units, order, terms.route, terms.min_margin)
-          }
-        }
-      }
-    }
+    every tier in quoted { pays_from(tier.price, tier.cartons, product, terms) }
   }
 
   claim if result is some(quoted) { gets_cheaper(quoted) }
@@ -106,11 +120,7 @@ pub fn quote(product: Product, terms: Terms) -> List<Tier>? {
   prove every tier in merged {
     every cartons: Count {
       every at in 0..product.breaks.size {
-        if cartons >= tier.cartons
-            and is_charged(product.breaks, at, cartons * product.carton.units) {
-          order = product.order(cartons, product.breaks[at])
-          keeps_margin(tier.price.units, order, terms.route, terms.min_margin)
-        }
+        if cartons >= tier.cartons { pays_if_charged(tier.price, cartons, at, product, terms) }
       }
     }
   } by {

@@ -1,28 +1,11 @@
 // Lowers a product's tiers to a price that we promised the buyer, where the minimum margin allows.
 import ./numbers { Count, Price }
-import ./outlays { keeps_margin }
-import ./pricing { Product, Terms, is_charged }
+import ./outlays
+import ./pricing { Product, Terms, is_charged, pays_at, pays_from, pays_if_charged }
 import ./rounding { Bands, is_customary }
 import ./tiers { Tier, gets_cheaper, is_paid }
 
 part proofs/promises
-
-// Says whether `price` leaves the minimum margin on an order of this many cartons.
-spec fn pays_at(price: Price, cartons: Count, product: Product, terms: Terms) -> Bool {
-  every at in 0..product.breaks.size {
-    if is_charged(product.breaks, at, cartons * product.carton.units) {
-      order = product.order(cartons, product.breaks[at])
-      keeps_margin(price.units, order, terms.route, terms.min_margin)
-    }
-  }
-}
-
-// The same, for every order from `start` cartons up.
-pub spec fn pays_from(price: Price, start: Count, product: Product, terms: Terms) -> Bool {
-  every cartons: Count {
-    if cartons >= start { pays_at(price, cartons, product, terms) }
-  }
-}
 
 // What has to be true of a product's tiers, with a promise or without.
 spec fn are_sound(quoted: [Tier], product: Product, terms: Terms) -> Bool {

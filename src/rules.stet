@@ -4,9 +4,9 @@ import ./buyers { Buyer }
 import ./numbers { Count, Percent }
 import ./outlays { Carton, Order, keeps_margin }
 import ./price_list { Column, Listing }
-import ./pricing { Break, Breaks, Product, Terms, is_charged }
+import ./pricing { Break, Breaks, Product, Terms, is_charged, pays_from }
 import ./products { agrees, has_break, has_count, lists_breaks, lists_rebate, ships_in }
-import ./promises { pays_from }
+import ./promises
 import ./rounding { is_customary }
 import ./sheet { Offer }
 import ./tiers { Tier, gets_cheaper }

@@ -26,10 +26,7 @@ proof fn breaks_decide(price: Price, start: Count, last_loss: Int, product: Prod
   if start > last_loss and pays_at(price, start, product, terms) {
     prove every cartons: Count {
       every at in 0..product.breaks.size {
-        if cartons >= start and is_charged(product.breaks, at, cartons * product.carton.units) {
-          order = product.order(cartons, product.breaks[at])
-          keeps_margin(price.units, order, terms.route, terms.min_margin)
-        }
+        if cartons >= start { pays_if_charged(price, cartons, at, product, terms) }
       }
     } by {
       // This order has the same cost, and is one of those that were tried.
