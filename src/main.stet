@@ -3,7 +3,7 @@
 // Reads a factory's price list a product at a time, and prints a quote on the buyer's terms.
 import cli
 import io
-import ./buyers { Buyer }
+import ./buyers
 import ./clashes
 import ./list_file { Changed, Source }
 import ./price_list { Unreadable }
