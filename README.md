@@ -1,13 +1,50 @@
 # export-quote
 
-Rewrites a factory's price list in yuan as a quote for one overseas buyer. It moves quantity
-breaks up to whole cartons, prices each from what that whole order costs us plus a margin, rounds to
-the buyer's price endings, and merges tiers that come out equal. Costs and notes are left out.
+This command is for the sales staff of an exporter. It rewrites a factory's price list in yuan as a
+quote for one overseas buyer. It moves quantity breaks up to whole cartons, adds freight and a
+margin, and rounds to the buyer's price endings. Our costs and notes are left out.
+
+## Your first quote
+
+You need two files. The first is [the factory's list](#the-factorys-list), saved as CSV UTF-8. This
+is examples/factory.csv:
+
+    sku,name,moq,from_units,cost_cny,carton_units,carton_kg,carton_length_cm,carton_width_cm,carton_height_cm,notes
+    CB-100,USB-C cable 1 m,500,500,3.20,240,9.6,45,35,30,陈经理 can go to 2.90
+    ,,,1000,3.17,,,,,,
+    ,,,5000,2.85,,,,,,
+    LP-220,LED desk lamp,100,50,41.00,12,10.8,62,48,40,second source is cheaper
+    ,,,500,38.50,,,,,,
+    ,,,2000,36.00,,,,,,
+    PB-310,Power bank 20000 mAh,200,200,152.00,40,17.2,40,30,22,
+    ,,,1000,145.00,,,,,,30% deposit
+
+The second has [the buyer's terms](#the-buyers-file). This is examples/buyer.json, of which only the
+first five settings are required:
+
+    {
+      "currency": "USD",
+      "currency_in_yuan": 7.12,
+      "freight_per_kg": 0.35,
+      "freight_per_cbm": 140,
+      "margin_percent": 22,
+      "min_margin_percent": 20,
+      "rounding": [
+        {"step": 0.01},
+        {"from": 1, "step": 0.10, "endings": [0.05, 0.09]},
+        {"from": 20, "step": 1, "endings": [0.49, 0.99]}
+      ],
+      "cartons": {
+        "PB-310": {"units": 24, "kg": 10.5, "length_cm": 32, "width_cm": 26, "height_cm": 20}
+      }
+    }
+
+From this folder, build the program once, and then run it on the two files:
 
     stet build -o tmp/export-quote
     tmp/export-quote examples/buyer.json examples/factory.csv
 
-prints
+It prints the quote:
 
     sku,name,carton_units,from_cartons,from_units,unit_price,currency
     CB-100,USB-C cable 1 m,240,3,720,0.61,USD
@@ -18,81 +55,45 @@ prints
     PB-310,Power bank 20000 mAh,24,9,216,27.49,USD
     PB-310,Power bank 20000 mAh,24,42,1008,26.49,USD
 
-With no list named, it reads standard input. `-o` saves a file for Excel, and only if the quote is
-finished:
+Each row is a tier, whose price applies from that many cartons up. The cable starts at 720 units,
+since it takes three cartons to reach the minimum order of 500. Its first two breaks both come to
+0.61, so they share a tier.
 
-    tmp/export-quote examples/buyer.json -o tmp/quote.csv < examples/factory.csv
+Add `-o` to save the quote for Excel. The file is only saved if the quote is finished.
 
-`--costing` also saves [a sheet for our staff](#the-costing-sheet), which shows what each tier earns:
+    tmp/export-quote examples/buyer.json examples/factory.csv -o tmp/quote.csv
 
-    tmp/export-quote examples/buyer.json examples/factory.csv -o tmp/quote.csv --costing tmp/costing.csv
-
-If either option names an input, the run exits with 2 and changes no file. That includes a list that's
-given by `<` or `<>`, even if its title has been read already. **A list behind a pipe isn't
-protected,** so `cat list.csv | export-quote buyer.json -o list.csv` replaces it. Nor is one that the
-shell is told to write to, as by `> list.csv`.
+**Read every message before you send a quote,** and know [what can go unnoticed](#limits). A warning
+never changes the exit code.
 
 | Exit code | Meaning |
 |-|-|
-| 0 | Every product is quoted. Read any warnings on standard error. |
-| 1 | Some products are left out. Standard error gives the line and the reason for each. |
+| 0 | Every product is quoted. |
+| 1 | Some products are left out. A message gives the line and the reason for each. |
 | 2 | A file can't be used, or reading had to stop. Don't send what was printed. |
 
 ## The factory's list
 
-A UTF-8 CSV with a row for each quantity break, such as [examples/factory.csv](examples/factory.csv).
-Columns may be in any order and case, and any that aren't named here are ignored.
+The list has a row for each quantity break. Its columns may be in any order and case, and any that
+aren't named here are ignored. If you name no list, it's read from standard input.
 
 | Column | Holds |
 |-|-|
 | `sku`, `name` | The product. Both are shown to the buyer. |
 | `moq` | The minimum order in units. If it's blank, the first break is the minimum. |
 | `from_units`, `cost_cny` | A break, and the cost of each unit from there up. |
-| `carton_units`, `carton_kg`, `carton_length_cm`, `carton_width_cm`, `carton_height_cm` | The factory's carton, with its gross weight and outside size. Not needed if the buyer's file gives one. |
-| `rebate_percent` | The export rebate, from 0 to the buyer's `vat_percent`. If it's blank, or there's no such column, it's 0. |
+| `carton_units`, `carton_kg`, `carton_length_cm`, `carton_width_cm`, `carton_height_cm` | The factory's carton, with its gross weight and outside size. They aren't needed if the buyer's file gives a carton. |
+| `rebate_percent` | The export rebate, from 0 to the buyer's `vat_percent`. If it's blank or missing, it's 0. |
 
-If there's no `rebate_percent` column, but a heading contains "rebate", in any case, or "退税", there's
-one warning. That column is still ignored, so no product gets a rebate. A heading with neither word,
-such as `VAT refund`, gets no warning.
-
-Keep a product's rows together, with its details on the first. Later rows may repeat them or leave
-them blank, even the `sku`. Write plain numbers, without ¥ or commas.
-
-Have just one header row. A second one stops the run and gives its line. That's a row with three or
-more of the headings above, or one whose `from_units` and `cost_cny` cells differ and both begin with
-a letter, Chinese characters included. A row with 面议 in both only leaves its product out. **Other
-headers can go unnoticed,** such as one with a blank or `¥/pc` in either of those columns. Such a row
-leaves a product out, and the rows below it are read by the first header's columns.
-
-Keep remarks and titles out of the `sku` column. A row with a new SKU, and with `from_units` and
-`cost_cny` both blank, is taken for one. If the next row that isn't blank has no SKU, the list can't
-say whose that is, so the run stops and gives the remark's line. Remove the remark, or give that row
-its SKU if it begins a new product. A remark above a row with a SKU, or at the end of the list, is
-left out and named, with exit code 1.
-
-A name or a note may have several lines. If those look like rows of the list, as they do between two
-stray quotation marks, the run stops and gives the line. Short rows can't be told from a real note
-or name, so any other row that has a cell with both a line break and a comma gets one warning, with
-the line on which it begins. That goes for every column and every row, even the header, and changes
-neither the quote nor the exit code.
-
-**Such a cell is taken as it's written, so the warning has to be read.** If the cell does hold other
-rows, they're missing from the quote, and if it's a name or a SKU, the buyer sees any costs in it.
-
-**A forgotten SKU, or a file that was cut short, can go unnoticed.** A product with no SKU joins the
-one above if its quantities differ and its other details match or are blank. A list needn't end with
-a line break, so if it's cut off in a cost in its last column, 152 is read as 15. Neither gets a
-warning, and nor do rows that were cut off whole.
-
-If the list's file, named or given by `<`, changes its size or its time of modification while it's
-being read, the run says so and exits with 2, and the files of `-o` and `--costing` are left alone. A
-list that's replaced by `mv` is quoted whole, as it was when it was opened. **A change behind a pipe
-can go unnoticed,** and so can one that keeps both the size and the time, or a copy that stalls
-halfway for the whole run.
+- Keep a product's rows together, with its details on the first. Later rows may repeat them or leave
+  them blank, even the `sku`.
+- Write plain numbers, without ¥ or commas.
+- Have just one header row, since a second one stops the run.
+- Keep remarks and titles out of the `sku` column. One that's above a row with no SKU stops the run,
+  and any other is reported as a product that's left out.
+- A name or a note may have several lines, but the run stops if those look like rows of the list.
 
 ## The buyer's file
-
-JSON, such as [examples/buyer.json](examples/buyer.json). The first five settings are required.
 
 | Setting | Holds |
 |-|-|
@@ -107,11 +108,11 @@ JSON, such as [examples/buyer.json](examples/buyer.json). The first five setting
 | `vat_percent` | The VAT that's included in `cost_cny`, below 100. The default is 13. |
 | `extra_tiers` | Carton counts at which a tier may also start, such as `[20, 50]`, in any order. |
 | `cartons` | The buyer's own cartons, by SKU, which replace the factory's. |
-| `promised_prices` | [The most that we said a unit would cost](#promised-prices), by SKU and in the buyer's currency, such as `{"A": 7.70}`. |
+| `promised_prices` | The most that we said a unit would cost, by SKU and in the buyer's currency, such as `{"A": 7.70}`. |
 
 ## The prices
 
-For an order of whole cartons, in the buyer's currency:
+An order of whole cartons costs us this outlay, in the buyer's currency:
 
 - goods = units × the factory's cost for that quantity ÷ `currency_in_yuan`
 - rebate = goods × `rebate_percent` ÷ (100 + `vat_percent`)
@@ -120,157 +121,132 @@ For an order of whole cartons, in the buyer's currency:
 - outlay = goods − rebate + freight + shipment
 
 A tier may start at the smallest order, at each later break moved up to whole cartons, and at each
-count in `extra_tiers` above the smallest order. Its price aims at that order's outlay ÷ units ÷
-(1 − margin), and goes to the nearest customary price that keeps the minimum margin. A start takes a
-later one's price if that's higher, and equal tiers merge.
+larger count in `extra_tiers`. Its price aims at that order's outlay ÷ units ÷ (1 − margin), and goes
+to the nearest customary price that keeps the minimum margin. Customary prices are those that
+`rounding` allows. A tier takes a later one's price if that's higher, and equal tiers merge.
 
-**Each product is costed as if it shipped alone,** so each bears the whole of `shipment_cny` and
-`min_freight`. **A larger order pays less only from its next tier,** though it spreads those over
-more units. To pass the saving on sooner, add counts to `extra_tiers`.
-
-## Figures in the wrong unit
-
-Two slips that make prices too low get a warning, which changes neither the quote, the costing sheet
-nor the exit code:
-
-- A quoted product gets one if the carton that it ships in, the list's or the buyer's, is below 3 cm
-  on all three sides, as it would be in metres.
-- `margin_percent` and `min_margin_percent` each get one if the file gives a value above 0 and below
-  1, as in 0.2 for 20%.
-
-**Other wrong units can go unnoticed,** such as inches, pounds or just one side in metres. **So can an
-inverted exchange rate,** such as a `currency_in_yuan` of 20 for yen in place of 0.05.
-
-## Promised prices
-
-A product's tiers are worked out as above. Then each tier that's above its promised price comes down
-to that, or to the highest customary price below it, even from a lower band. Equal tiers merge. So a
-promise of 7.70 turns 7.81, 7.56 and 6.56 into 7.70, 7.56 and 6.56. The costing sheet shows the
-price that's quoted, and what that earns.
-
-**A promise never takes a price below the minimum margin.** If any order from a tier's start up would
-go below it, that tier keeps its usual price, so **the buyer is quoted more than we promised.** The
-product's other tiers still come down. The minimum is `margin_percent` unless the file has a lower
-`min_margin_percent`, so without that there's seldom room to lower a price.
-
-An entry gets one warning that names its SKU if a tier stays above the promise, if the SKU isn't in
-the list, or if the product is left out. The warning doesn't change the exit code.
-
-A promised price is a number above 0 and up to 100 trillion, with at most four places. Anything else
-makes the file unusable, and so do two entries for one SKU. As in `cartons`, the spaces around a SKU
-don't count.
+Then each tier that's above a promised price comes down to that, or to the highest customary price
+below it, if the minimum margin allows. So a promise of 7.70 turns 7.81, 7.56 and 6.56 into 7.70,
+7.56 and 6.56.
 
 ## The costing sheet
 
-`--costing FILE` saves a row for each quoted tier, in the quote's order. **It's not for the buyer.**
+`--costing` saves what each tier earns, beside the quote of `-o`. **It's not for the buyer.**
+
+    tmp/export-quote examples/buyer.json examples/factory.csv -o tmp/quote.csv --costing tmp/costing.csv
+
+The sheet begins like this:
 
     sku,name,from_cartons,from_units,unit_price,currency,sales,goods,rebate,freight,shipment,profit,margin_percent
-    A,Lamp,10,100,8.52,USD,852.00,600.00,69.02,50.00,100.00,171.02,20.07
+    CB-100,USB-C cable 1 m,3,720,0.61,USD,439.20,323.60,0.00,19.85,0.00,95.75,21.80
 
-The first six cells are as in the quote. The rest are for an order of exactly `from_cartons`, to two
-places. `sales` and `rebate` round down, and `goods`, `freight` and `shipment` round up. `profit` is
-sales − goods + rebate − freight − shipment as they're written, so it can be slightly negative.
-`margin_percent` is the exact profit as a share of the exact sales, rounded down.
+The figures are for an order of exactly `from_cartons`. They're rounded against us, so a profit can
+be slightly negative. The run is refused if either output is an input or the other output.
 
-The option needs `-o`, and FILE can't be an input or the quote's file, however it's spelled. Both
-files are saved when products are left out. Neither is changed if the run stops, or if either can't
-be created. They're written in full and then put in place one after the other, so a fault at that
-last moment can leave the new quote beside the old sheet. The run then says so, unless it was killed.
+## Limits
+
+The program can't catch a mistake that leaves a good row, such as a wrong cost or a note in the
+`name` column.
+
+**These mistakes can give a price below cost, with no message about that product:**
+
+- A row whose SKU was forgotten joins the product above, if its quantity is new and its other
+  details match or are blank.
+- A slip in a later row's SKU, such as `a` for `A`, 同上 or an invisible character, splits a product
+  in two. A remark in the `sku` column also takes the rows below it, if it has a quantity or a cost.
+- A list that was cut short is read as it stands, so rows may be missing, and a last cell of 152 may
+  be read as 15.
+- A second header in other words is missed if it has a blank or a sign, as in `¥/pc`, over the
+  quantity or the cost. One product is left out, and the later rows are read by the first header.
+- Inches, pounds, one side in metres and an inverted exchange rate, such as 20 for yen in place of
+  0.05, all pass. The only warnings on units are for a carton below 3 cm on all three sides, and for
+  a margin above 0 and below 1.
+- A list that changes during a run stops it, unless it comes through a pipe, keeps both its size and
+  its time, or is a copy that stalls for the whole run.
+
+**The quote may not show what you expect:**
+
+- A cell with both a line break and a comma gets a warning, but is taken as it's written. If it holds
+  other rows, they're missing from the quote, and if it's a name or a SKU, the buyer sees their costs.
+- A promise never takes a price below the minimum margin, so the buyer may be quoted more than we
+  promised, with a warning. Without a lower `min_margin_percent`, there's seldom room to come down.
+- Each product bears the whole of `shipment_cny` and `min_freight`, as if it shipped alone. A larger
+  order pays less only from its next tier, so add `extra_tiers` to pass the saving on sooner.
+- A rebate under any heading but `rebate_percent` is ignored. You're only warned if the heading
+  contains "rebate" or "退税".
+- A ' is added to a SKU or a name that a spreadsheet would run or change, even in the middle, as in
+  `PSU,'+5V`. Others, such as `1 PM`, `¥5` and `2024年1月`, get none, and may still be changed.
+- A barcode that Excel has shortened to `6.90123E+12` goes to the buyer that way.
+
+**Files can be lost or left behind:**
+
+- `-o` and `--costing` can replace a list that comes through a pipe. Standard output isn't checked at
+  all, so `> list.csv` or `>> list.csv` damages the list.
+- A list with only its header replaces the old quote with an empty one, without a message.
+- Ctrl-C can leave hidden files that end in `.saving~` beside the outputs. The costing sheet's has
+  our costs, so don't send the buyer the whole folder.
+- A quote can end up beside another run's costing sheet, if two runs save at once, or if one fails or
+  is killed at the last moment. Only the run that fails says so.
 
 ## What's proved
 
-Where a rule below says that we're warned or told, the decision to tell us is proved. Printing the
-message is only tested.
+`stet prove` proves these rules for every input. Where we're warned or told, the decision to tell us
+is proved, and printing the message is only tested.
 
-**The prices.** For any product that's quoted, going by the cells in its rows and the settings in
-the buyer's file:
+**Prices.** These hold for each quoted product, going by its cells and the buyer's settings:
 
 - No order of whole cartons is priced below its outlay plus the minimum margin, in exact arithmetic.
-  That uses the factory's cost for that quantity, and the buyer's carton, or else the list's.
-- Each tier starts at more cartons than the one before, and is cheaper.
-- The first tier starts at the fewest whole cartons that reach both the minimum order and the
-  factory's first break, and no tier starts below that.
+- Each tier starts at more cartons than the one before, and is cheaper. The first starts at the
+  fewest cartons that reach both the minimum order and the factory's first break.
 - Every price has a customary ending.
-- There's one warning if its carton is below 3 cm on all three sides, and otherwise none.
+- A promise never raises a price. It lowers a tier as described above just if every order from that
+  tier's start up keeps the minimum margin, and it changes no other price.
+- There's one warning if a tier stays above the promise, and one if the carton is below 3 cm on all
+  three sides. No other quoted product gets those.
 
-**Promised prices.** All of that holds with a promise too, and:
+**Reading.** These hold once the CSV has been split into cells, unless the run stops:
 
-- A promise never raises the price of any order.
-- A tier above the promise comes down to the highest customary price at or below the promise, if
-  every order from its start up would still keep the minimum margin. No other price changes.
-- A product with no promise is priced as if there were no promises.
-- A product that's quoted above its promise gets one warning of that, and no other product does.
-
-Reading the promised amount from the buyer's file is only tested.
-
-**Reading.** Once the CSV has been split into cells:
-
-- Each cell is taken from under its own heading. Every row with something in a column that we read
-  joins the product above or begins a new one, or else the run stops.
-- A row with no SKU never joins a product that so far has only remarks, which are rows with
-  something in the `sku` column but no quantity and no cost.
-- Unless the run stops, we're warned of each row that has a cell with a line break and a comma.
-- Each of a quoted product's rows gives one break, and there are no other breaks.
-- A product's rows are accepted exactly when they have a SKU, agree on its name, minimum order,
-  rebate and carton, have good numbers and repeat no quantity. The carton has to be complete too,
-  unless the buyer has one. A rebate can't be above the VAT. Taking that limit from the buyer's
-  `vat_percent` is only tested.
-- Each carton and promised price in the buyer's file is kept under its SKU, without the spaces around
-  that.
+- Each cell is taken from under its own heading, and each row with something in a column that we
+  read joins the product above or begins a new one.
+- A row with no SKU never joins a product whose rows so far are remarks with no quantity or cost.
+- We're warned of each row that has a cell with a line break and a comma.
+- A product's rows are accepted exactly when they have a SKU, agree on its details, have good
+  numbers, repeat no quantity, and give a whole carton if the buyer doesn't. Each row gives one
+  break, and there are no others.
+- Each of the buyer's cartons and promises is kept under its SKU, without the spaces around that.
 
 **Writing.**
 
-- What's written for a product reads back as CSV with one row for each tier. A row has the `sku` and
-  `name` cells, the carton's units, the tier's start, its exact price and the currency, and nothing
-  else. The one change is that a ' may be added, at the start of a cell or inside it, so that a
-  spreadsheet won't run or alter it.
-- Unless the run stops, the whole list is read, and each product is written or we're told that it's
-  left out. The exit code isn't 0 if one was left out.
+- Unless the run stops, each product in the list is written, or else we're told that it's left out
+  and the exit code isn't 0.
+- A product's part of the quote reads back as CSV, with one row for each tier. Apart from an added ',
+  a row has exactly the SKU, the name, the carton's units, the start, the price and the currency.
+- When a costing sheet is being written, it gets its header, a matching row for each of those, and
+  nothing else. A row's figures are that order's, add up, and never overstate its profit.
 
-**The costing sheet.**
-
-- What's written for a product reads back as CSV with one row for each tier, which has the same
-  product, start, price and currency as in the quote.
-- A row's figures are that order's, rounded as above. They add up, and the profit is never more than
-  the order earns. Writing them out, with the right digits, point and minus sign, is only tested.
-- When a sheet is being written, it gets the rows of each quoted product, and nothing else but its
-  header. The rules on the prices and the quote hold with or without a sheet.
-
-The proofs stop at the libraries that split CSV into lines and cells, decode JSON and read a number
-from its digits, and at the call that sends text to standard output or a file. They don't rule out
-a crash.
+The proofs stop at the libraries that split CSV, decode JSON and read numbers, and at the call that
+prints or saves text. They don't rule out a crash.
 
 ## What's only tested
 
-- That a good list is read without stopping, that a good buyer's file is accepted and a bad one
-  refused, and the defaults for `vat_percent`, `rounding`, `shipment_cny` and `min_freight`.
-- That whole rows joined by two stray quotation marks stop the run, and that real notes of several
-  lines don't. This is a judgment from what a cell holds, and joined rows that it misses only get
-  the warning.
-- That a row gets that warning just once, that no other row gets it, and that lines are counted
-  rightly.
-- Which rows are taken for a second header, that those stop the run, and that a title above a row
-  with a SKU doesn't.
-- That in a damaged or badly filled list, each product is quoted from all of its rows or named, or
-  else the run stops or warns at that line. Whole runs are compared with a plain reading of each
-  line, on generated lists and on five kinds of slip at every byte of the example.
-- That a well-filled product gets a price at all, that later tiers start as early as they can and
-  at the extra tiers too, and that each usual price is the customary one nearest to
-  `margin_percent`. Only the minimum margin is proved. These are compared with two separate models,
-  one of them on lists of 10,000 products.
-- That a margin above 0 and below 1 gets its warning, and so does a misspelled rebate heading.
-- Which values are taken as a promised price, that two entries for one SKU are refused, and that a
-  promise for a product that's missing or left out gets its warning.
-- That `--costing` saves the sheet in its own file, and changes nothing in the quote. That the sheet
-  never replaces an input or the quote or reaches standard output, and that a failed run leaves both
-  files alone.
-- That neither output replaces the list, whether that's named or redirected.
-- That a list that changes during a run stops it, and that one that's replaced by `mv` doesn't.
-- The header rows, the number of places in a price, which cells get a ', that no product is written
-  twice, and that the quote holds nothing besides the header and those rows.
-- The words of messages and warnings, which failures exit with 1 or 2, and that `-o` leaves the old
-  file or the whole new one.
+`stet test --scripts` tests the rest.
 
-Nothing can catch a mistake that leaves a good row, such as a wrong cost, or a note that was typed in
-the `name` column. The proofs also take the `sku` column at its word, so a forgotten SKU, or a remark
-there that has a quantity or a cost beside it, can put rows under the wrong product.
+- Two separate models check that a good product gets a price at all, that its later tiers start where
+  they should, and that each usual price is the one nearest to `margin_percent`.
+- Whole runs on damaged and badly filled lists are compared with a plain reading of each line.
+- Tests check which lists stop the run, including second headers, rows joined by stray quotation
+  marks and a list that changes.
+- They check which buyer's files are accepted, the defaults, how a promised amount is read, and that
+  the limit on a rebate is the buyer's `vat_percent`.
+- They check the other warnings, that no row gets a needless or repeated one, each message's words
+  and line, and the choice between exit codes 1 and 2.
+- They check the headers, a price's places, the costing sheet's digits, which cells get a ', and that
+  nothing is written twice or added to the quote.
+- They check that `--costing` saves its sheet without changing the quote or reaching standard output,
+  that no output replaces an input or the other output, and that a run that stops leaves the old files.
+
+## For programmers
+
+[NOTES.md](NOTES.md) has the rules that must always hold, and the finer points of behavior. A run goes
+from src/main.stet through saving.stet and quoting.stet to offers.stet, which prices one product.
+Each module's tests are beside it, src/runs/ tests whole runs, and test/ runs the built program.
