@@ -60,5 +60,6 @@ proof fn stays_covered(
   require sales * share >= paid * full_share()
   claim more_sales * share >= more_paid * full_share()
 
+  // Scaled up to the larger order, the smaller one still pays, and the larger costs no more.
   mul_monotonic(paid * full_share(), sales * share, many)
 }
